@@ -1,0 +1,45 @@
+// The language's types and values. A rollout file and an inventory spell a value in the same way.
+import ./versions { Version }
+
+pub type Number = Decimal(6)
+pub type Type = text | number | boolean | version | one_of(List<Text>)
+pub type Value = text(Text) | number(Number) | boolean(Bool) | version(Version)
+
+// Returns none if `text` doesn't spell a value of this type.
+pub fn Type.parse(self, text: Str) -> Value? {
+  match self {
+    :text => :text(text)
+    :number => :number(try Number.read(text))
+    :boolean => :boolean(try parse_boolean(text))
+    :version => :version(try versions.parse(text))
+    :one_of(choices) => if choices.has(text) { :text(text) } else { none }
+  }
+}
+
+fn parse_boolean(text: Str) -> Bool? {
+  if text.equals_no_case_ascii("true") { return true }
+  if text.equals_no_case_ascii("false") { return false }
+  none
+}
+
+// Completes a sentence such as "`battery` is …".
+pub fn Type.describe(self) -> Text {
+  match self {
+    :text => "text"
+    :number => "a number"
+    :boolean => "true or false"
+    :version => "a version"
+    :one_of(choices) => "one of " + choices.map(choice => "\"{choice}\"").join(", ")
+  }
+}
+
+// Text has no order, so that nobody compares "1.10" with "1.9" by their spelling.
+pub fn Type.is_ordered(self) -> Bool { self is :number | :version }
+
+pub fn Value.is_below(self, other: Value) -> Bool {
+  match (self, other) {
+    (:number(a), :number(b)) => a < b
+    (:version(a), :version(b)) => a < b
+    else => panic("the checker only orders two numbers or two versions")
+  }
+}

@@ -1,0 +1,29 @@
+fn version(text: Str) -> Version { parse(text) else panic("{text} should be a version") }
+
+const rising: List<Text> = [
+  "0", "0.0.1", "0.9", "1.0.0-2", "1.0.0-alpha", "1.0.0-alpha.1", "1.0.0-alpha.beta",
+  "1.0.0-beta.2", "1.0.0-beta.11", "1.0.0-rc.1", "1.0.0", "1.0.0.1", "1.9", "1.10", "2",
+]
+
+test "versions are ordered by their numbers, and a pre-release comes before its release" {
+  for i, a in rising {
+    for j, b in rising {
+      expect (version(a) < version(b)) == (i < j)
+      expect (version(a) == version(b)) == (i == j)
+    }
+  }
+}
+
+test "zeros and build labels don't change a version" {
+  expect version(each("2.4.0", "2.4.0.0", "2.04", "2.4+build-7.1")) == version("2.4")
+}
+
+test "three numbers compare as a tuple does" (a: (u8, u8, u8), b: (u8, u8, u8)) {
+  expect (version("{a.0}.{a.1}.{a.2}") < version("{b.0}.{b.1}.{b.2}")) == (a < b)
+}
+
+test "a malformed version is refused" {
+  text = each("", "v1", "1.", ".1", "1..2", "-1", "1-", "1+", "1-a..b", "1.x", "1 .2", "1-é")
+  expect parse(text) is none
+  expect parse("1.99999999999999999999") is none
+}
