@@ -1,0 +1,129 @@
+// A rollout that has passed the type checker, and the rules for which wave takes a device.
+import sha256
+import ./conditions { Condition, Readings, Truth }
+import ./values { Type }
+
+type Hundredths = Decimal(2)
+pub type Percent = Hundredths where 0 <= it <= 100
+
+// A device's place in the queue for one release. A wave of 5% reaches the buckets below 5.00.
+pub type Bucket = Hundredths where 0 <= it < 100
+
+pub data Attribute { name: Text, kind: Type }
+pub data Definition { name: Text, condition: Condition }
+pub data Wave { name: Text, condition: Condition, share: Percent }
+
+pub data Rollout {
+  release: Text,
+  attributes: List<Attribute>,
+  definitions: List<Definition>,  // Each refers only to those before it.
+  waves: List<Wave>,
+}
+
+pub data Device { id: Text, readings: Readings }
+
+// Any change to this formula would reshuffle every rollout that's under way.
+pub fn bucket(release: Str, id: Str) -> Bucket {
+  digest = sha256.sha256("{release}:{id}")
+  leading = digest.be32(0) else panic("a digest has 32 bytes")
+  Hundredths.units(Int(leading) % 10_000)
+}
+
+// Evaluates each definition once, however many conditions refer to it.
+pub fn evaluate_definitions(definitions: [Definition], readings: Readings) -> List<Truth> {
+  var named = List<Truth>()
+  for definition in definitions { named.push(definition.condition.evaluate(readings, named)) }
+  named
+}
+
+// How a device stands with one wave, leaving aside the other waves.
+pub type Standing = unmatched | unknown | beyond_share | within_share
+
+pub fn Wave.standing(self, readings: Readings, named: [Truth], place: Bucket) -> Standing {
+  match @condition.evaluate(readings, named) {
+    :no => :unmatched
+    :unknown => :unknown
+    :yes => if place < @share { :within_share } else { :beyond_share }
+  }
+}
+
+// Returns the position of the wave that takes the device, which is the first that reaches it.
+pub fn Rollout.wave_for(self, device: Device) -> Size? {
+  spec truths = evaluate_definitions(@definitions, device.readings)
+
+  // A wave only takes a device for which its condition is true, and at 0% it takes none.
+  claim if result is some(taker) {
+    taker < @waves.size
+      and @waves[taker].condition.evaluate(device.readings, truths) == :yes
+      and @waves[taker].share > 0
+  }
+
+  // A device that matches a wave, and is within its share, is taken by it or by an earlier one.
+  claim every at, wave in @waves {
+    if wave.condition.evaluate(device.readings, truths) == :yes
+        and (bucket(@release, device.id) < wave.share or wave.share == 100) {
+      result is some(taker) and taker <= at
+    }
+  }
+
+  // No wave takes a device that's beyond its share.
+  claim if result is some(taker) { bucket(@release, device.id) < @waves[taker].share }
+
+  named = evaluate_definitions(@definitions, device.readings)
+  place = bucket(@release, device.id)
+  @waves.find_where(wave => wave.standing(device.readings, named, place) == :within_share)
+}
+
+// Says that the two rollouts differ only in that `after` has raised one wave's percentage.
+spec fn raises(before: Rollout, after: Rollout, raised: Size) -> Bool {
+  raised < before.waves.size
+    and identical(after, Rollout { ..before, waves: after.waves })
+    and after.waves.size == before.waves.size
+    and after.waves[raised].share >= before.waves[raised].share
+    and every at, wave in before.waves {
+      identical(after.waves[at].condition, wave.condition)
+        and (at == raised or after.waves[at].share == wave.share)
+    }
+}
+
+pub proof fn raising_only_adds(before: Rollout, after: Rollout, raised: Size, device: Device) {
+  require raises(before, after, raised)
+  require before.wave_for(device) returns _ and after.wave_for(device) returns _
+
+  // The raised wave keeps its devices.
+  claim if before.wave_for(device) == raised { after.wave_for(device) == raised }
+
+  // Any other device stays where it was, or else joins the raised wave.
+  claim after.wave_for(device) == before.wave_for(device) or after.wave_for(device) == raised
+
+  // Nobody is dropped from the rollout, or has to wait for a later wave.
+  claim if before.wave_for(device) is some(was) {
+    after.wave_for(device) is some(now) and now <= was
+  }
+}
+
+// Returns the ids that each wave takes. They're sorted, so the inventory's order doesn't show.
+pub fn Rollout.select(self, devices: [Device]) -> List<List<Text>> {
+  claim result.size == @waves.size
+
+  // Whether a device is listed depends on that device alone, and not on the others.
+  claim every at, ids in result {
+    every id: Text {
+      ids.has(id) == any device in devices { device.id == id and @wave_for(device) == at }
+    }
+  }
+
+  var selected = List.filled(@waves.size, List<Text>())
+  for done, device in devices {
+    invariant selected.size == @waves.size
+    invariant every at, ids in selected {
+      every id: Text {
+        ids.has(id) == any seen in devices[..done] { seen.id == id and @wave_for(seen) == at }
+      }
+    }
+
+    if @wave_for(device) is some(taker) { selected[taker].push(device.id) }
+  }
+
+  selected.map(ids => ids.sorted())
+}
