@@ -2,6 +2,8 @@
 // three values, as in SQL, because a device may not have reported an attribute.
 import ./values { Value }
 
+part meaning
+
 pub table Truth | text: Str {
   no            | "false"
   unknown       | "unknown"
@@ -64,21 +66,8 @@ fn Operand.value(self, readings: Readings) -> read Value? {
   }
 }
 
-// Says whether a test compares an attribute that the device didn't report.
-spec fn compares_missing(test: Test, readings: Readings) -> Bool {
-  match test {
-    :compare(left, _, right) => is_absent(left, readings) or is_absent(right, readings)
-    :is_among(attribute, _) => is_absent(:attribute(attribute), readings)
-    :is_missing(_) => false
-  }
-}
-
-spec fn is_absent(operand: Operand, readings: Readings) -> Bool {
-  operand is :attribute(at) and at < readings.size and readings[at] is none
-}
-
 fn Test.evaluate(self, readings: Readings) -> Truth {
-  claim (result == :unknown) == compares_missing(self, readings)
+  claim result == test_meaning(self, readings)
 
   match self {
     :compare(left, comparison, right) => {
@@ -96,12 +85,14 @@ fn Test.evaluate(self, readings: Readings) -> Truth {
 
 // `named` has the device's result for each definition that this condition may refer to.
 pub fn Condition.evaluate(self, readings: Readings, named: [Truth]) -> Truth {
+  claim result == meaning(self, readings, named)
+
   // A comparison is unknown just when it reads a missing attribute.
   claim if self is :test(test, _) { (result == :unknown) == compares_missing(test, readings) }
 
   // A negation is unknown just when what it negates is.
   claim if self is :negation(inner) {
-    (result == :unknown) == (inner.evaluate(readings, named) == :unknown)
+    (result == :unknown) == (meaning(inner, readings, named) == :unknown)
   }
 
   match self {
@@ -116,6 +107,16 @@ pub fn Condition.evaluate(self, readings: Readings, named: [Truth]) -> Truth {
 
 // One part that's `decisive` settles an `and` or an `or`, even if other parts are unknown.
 fn combine(parts: [Condition], decisive: Truth, readings: Readings, named: [Truth]) -> Truth {
+  require decisive != :unknown
+  claim result
+    == if parts.any(part => meaning(part, readings, named) == decisive) {
+      decisive
+    } else if parts.any(part => meaning(part, readings, named) == :unknown) {
+      :unknown
+    } else {
+      negate(decisive)
+    }
+
   var combined = negate(decisive)
   for part in parts {
     truth = part.evaluate(readings, named)
