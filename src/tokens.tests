@@ -1,0 +1,33 @@
+test "each kind of token" {
+  tokens = split("wave early-eu: 2.5% # a comment\n  where v>=2.4.0-rc.1 or t<-5")
+  expect tokens.map(token => token.text).join(" ")
+    == "wave early-eu : 2.5 % where v >= 2.4.0-rc.1 or t < -5 "
+  expect tokens[..4].map(token => token.kind) == [:keyword, :name, :symbol, :numeral]
+  expect tokens[1].span == Span { start: 5, end: 13 }
+}
+
+test "text can hold quotes, backslashes and a #" {
+  expect split(`"7\" #é \\"`)[0].kind == :string(`7" #é \`)
+}
+
+test "the end is just after the last token" {
+  expect split("a  # more\n\n")[1].span == Span { start: 1, end: 1 }
+  expect split("")[0].kind == :end
+}
+
+test "a bad token is refused where it starts" {
+  (source, start, message) = each(
+    ("a && b", 2, "write `and` to require both conditions"),
+    ("a == 'b'", 5, "text goes in double quotes"),
+    ("a ≥ 1", 2, "this character isn't part of the language"),
+    ("a == \"b\n\"", 5, "this text has no closing quote"),
+    (`"a\n"`, 2, "a backslash can only come before a quote or a backslash"),
+  )
+
+  _ = split(source) catch mistake {
+    expect mistake.span.start == start and mistake.message == message
+    return
+  }
+
+  panic("{source} was accepted")
+}
