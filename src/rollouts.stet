@@ -22,6 +22,8 @@ pub data Rollout {
 
 pub data Device { id: Text, readings: Readings }
 
+pub fn parse_percent(text: Str) -> Percent? { Percent.of(try Hundredths.read(text)) }
+
 // Any change to this formula would reshuffle every rollout that's under way.
 pub fn bucket(release: Str, id: Str) -> Bucket {
   digest = sha256.sha256("{release}:{id}")

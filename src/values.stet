@@ -36,6 +36,10 @@ pub fn Type.describe(self) -> Text {
 // Text has no order, so that nobody compares "1.10" with "1.9" by their spelling.
 pub fn Type.is_ordered(self) -> Bool { self is :number | :version }
 
+pub fn Type.compares_with(self, other: Type) -> Bool {
+  self == other or (self is :text | :one_of(_) and other is :text | :one_of(_))
+}
+
 pub fn Value.is_below(self, other: Value) -> Bool {
   match (self, other) {
     (:number(a), :number(b)) => a < b

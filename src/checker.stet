@@ -1,0 +1,236 @@
+// Resolves a rollout file's names and checks its types. A file with any mistake gives no Rollout.
+import unicode
+import ./conditions { Comparison, Condition, Operand, Test }
+import ./mistakes { Mistake }
+import ./rollouts { Attribute, Definition, Percent, Rollout, Wave }
+import ./syntax { Declared, Expression, Statement }
+import ./tokens { Token }
+import ./values { Type, Value }
+
+// Holds the first mistake in the syntax, or else every mistake in the names and types.
+pub data Rejected { mistakes: List<Mistake> }
+
+pub fn compile(source: Str) -> Rollout {
+  program = syntax.parse(source) catch mistake { fail Rejected { mistakes: [mistake] } }
+  :string(release) = program.release.kind else panic("the parser only accepts a string here")
+
+  var checker = Checker {}
+  for statement in program.statements {
+    checker.statement(statement) catch mistake { checker.mistakes.push(mistake) }
+  }
+
+  if not program.statements.any(statement => statement is :wave(_, _, _)) {
+    checker.mistakes.push(mistake_at(program.release, "this release has no waves"))
+  }
+
+  if not checker.mistakes.is_empty() {
+    fail Rejected { mistakes: checker.mistakes.sorted_by(mistake => mistake.span.start) }
+  }
+
+  Checker { attributes, definitions, waves, .. } = take checker
+  Rollout { release, attributes, definitions, waves }
+}
+
+// What a name stands for, by its position in the rollout.
+type Binding = attribute(Size) | definition(Size)
+
+type Checker {
+  attributes: List<Attribute> = [Attribute { name: "id", kind: :text }],
+  definitions: List<Definition> = [],
+  waves: List<Wave> = [],
+  bindings: Map<Text, Binding> = Map.of_pairs([("id", :attribute(0))]),
+  wave_names: Set<Text> = Set(),
+  mistakes: List<Mistake> = [],
+}
+
+fn Checker.statement(edit self, statement: Statement) {
+  match statement {
+    :attribute(name, declared) => {
+      kind = @declared_type(declared)
+      @bind(name, :attribute(@attributes.size))
+      @attributes.push(Attribute { name: name.text, kind })
+    }
+    :definition(name, expression) => {
+      condition = @condition(expression)  // The name isn't bound yet, so there can be no cycle.
+      @bind(name, :definition(@definitions.size))
+      @definitions.push(Definition { name: name.text, condition })
+    }
+    :wave(name, percentage, expression) => {
+      if @wave_names.has(name.text) {
+        @mistakes.push(mistake_at(name, "there's already a wave called `{name.text}`"))
+      }
+
+      @wave_names.add(name.text)
+      condition = @condition(expression)
+      @waves.push(Wave { name: name.text, condition, share: read_share(percentage) })
+    }
+  }
+}
+
+fn read_share(percentage: Token) -> Percent {
+  rollouts.parse_percent(percentage.text)
+    else fail mistake_at(percentage, "a percentage is from 0 to 100, with at most two decimals")
+}
+
+fn Checker.bind(edit self, name: Token, binding: Binding) {
+  if name.text == "id" {
+    fail mistake_at(name, "`id` is built in, so it can't be declared")
+  }
+
+  if @bindings.has(name.text) { fail mistake_at(name, "`{name.text}` is already declared") }
+  @bindings[name.text] = binding
+}
+
+fn Checker.declared_type(edit self, declared: Declared) -> Type {
+  match declared {
+    :plain(kind) => kind
+    :one_of(items) => {
+      var choices = List<Text>()
+      for item in items {
+        choices.push(read_choice(item, choices)) catch mistake { @mistakes.push(mistake) }
+      }
+
+      :one_of(choices)
+    }
+  }
+}
+
+fn read_choice(item: Token, earlier: [Text]) -> Text {
+  :string(choice) = item.kind else fail mistake_at(item, "a choice is text in double quotes")
+  require_reportable(item, choice)
+  if earlier.has(choice) { fail mistake_at(item, "{item.text} is listed twice") }
+  choice
+}
+
+// The inventory's cells are trimmed, and an empty one is missing, so some texts could never match.
+fn require_reportable(token: Token, text: Str) {
+  if text.is_empty() {
+    fail mistake_at(token, "an empty cell is missing, so use `is missing`")
+  }
+
+  if unicode.trim(text) != text {
+    fail mistake_at(token, "no value starts or ends with a space")
+  }
+}
+
+// After a mistake this returns a stand-in, so that the rest of the file is checked too.
+fn Checker.condition(edit self, expression: Expression) -> Condition {
+  @resolve(expression) catch mistake {
+    @mistakes.push(mistake)
+    :constant(false)
+  }
+}
+
+fn Checker.resolve(edit self, expression: Expression) -> Condition fails Mistake {
+  match expression {
+    :alone(token) => @alone(token)
+    :compare(left, comparison, right) => {
+      :test(@compare(left, comparison, right), "{left.text} {comparison.symbol} {right.text}")
+    }
+    :is_among(subject, items) => {
+      wording = "{subject.text} in [{items.map(item => item.text).join(", ")}]"
+      :test(@is_among(subject, items), wording)
+    }
+    :is_missing(subject) => :test(:is_missing(@attribute(subject)), "{subject.text} is missing")
+    :negation(inner) => :negation(@condition(inner))
+    :all_of(parts) => :all_of(parts.map(part => @condition(part)))
+    :any_of(parts) => :any_of(parts.map(part => @condition(part)))
+  }
+}
+
+fn Checker.alone(self, token: Token) -> Condition {
+  if token.kind == :keyword { return :constant(token.text == "true") }
+  if token.kind != :name {
+    fail mistake_at(token, "`{token.text}` is a value, not a condition")
+  }
+
+  match @binding(token) {
+    :definition(at) => :named(at)
+    :attribute(at) => {
+      attribute = @attributes[at]
+      if attribute.kind != :boolean {
+        fail mistake_at(token, "{describe(attribute)}, so it has to be compared with something")
+      }
+
+      :test(:compare(:attribute(at), :equal, :literal(:boolean(true))), token.text)
+    }
+  }
+}
+
+fn Checker.compare(self, left: Token, comparison: Comparison, right: Token) -> Test {
+  if left.kind != :name and right.kind != :name {
+    fail mistake_at(left, "one side of a comparison has to be an attribute")
+  }
+
+  subject = if left.kind == :name { left } else { right }
+  attribute = @attributes[@attribute(subject)]
+  if comparison is not :equal | :not_equal and not attribute.kind.is_ordered() {
+    fail mistake_at(
+      subject,
+      "{describe(attribute)}, but `{comparison.symbol}` needs a number or a version",
+    )
+  }
+
+  :compare(@operand(left, attribute), comparison, @operand(right, attribute))
+}
+
+// Checks one side of a comparison against the type of the attribute that's being compared.
+fn Checker.operand(self, token: Token, subject: Attribute) -> Operand {
+  if token.kind != :name { return :literal(literal(token, subject)) }
+
+  at = @attribute(token)
+  if not subject.kind.compares_with(@attributes[at].kind) {
+    fail mistake_at(token, "{describe(subject)}, but {describe(@attributes[at])}")
+  }
+
+  :attribute(at)
+}
+
+fn Checker.is_among(edit self, subject: Token, items: [Token]) -> Test {
+  at = @attribute(subject)
+
+  var choices = Set<Value>()
+  for item in items {
+    choices.add(literal(item, @attributes[at])) catch mistake { @mistakes.push(mistake) }
+  }
+
+  :is_among(at, choices)
+}
+
+// Reads a literal as a value of the attribute's type, so 2.10 may be a number or a version.
+fn literal(token: Token, subject: Attribute) -> Value {
+  if token.kind == :name { fail mistake_at(token, "a list holds values, and not names") }
+
+  value = match (token.kind, subject.kind) {
+    (:string(text), :text | :one_of(_)) => {
+      require_reportable(token, text)
+      subject.kind.parse(text)
+    }
+    (:numeral, :number | :version) | (:keyword, :boolean) => subject.kind.parse(token.text)
+    (:string(_), _) => fail mistake_at(token, "{describe(subject)}, but {token.text} is text")
+    (:numeral, :text | :one_of(_)) => {
+      fail mistake_at(token, "{describe(subject)}, but {token.text} isn't in quotes")
+    }
+    else => none
+  }
+
+  value else fail mistake_at(token, "{describe(subject)}, but {token.text} isn't")
+}
+
+fn Checker.attribute(self, token: Token) -> Size {
+  if token.kind != :name {
+    fail mistake_at(token, "`{token.text}` is a value, not an attribute")
+  }
+
+  :attribute(at) =
+    @binding(token) else fail mistake_at(token, "`{token.text}` is a condition, not an attribute")
+  at
+}
+
+fn Checker.binding(self, name: Token) -> Binding {
+  @bindings.get(name.text) else fail mistake_at(name, "`{name.text}` isn't declared above")
+}
+
+fn describe(attribute: Attribute) -> Text { "`{attribute.name}` is {attribute.kind.describe()}" }
+
+fn mistake_at(token: Token, message: Str) -> Mistake { Mistake { span: token.span, message } }

@@ -1,0 +1,122 @@
+const declarations = """
+  release "r"
+  attribute model: text
+  attribute region: one of ["eu", "us"]
+  attribute battery: number
+  attribute beta: boolean
+  attribute installed: version
+  let ready = battery > 20
+  """
+
+// Returns each mistake's message, after the text that it points to.
+fn refusals(statements: Str) -> List<Text> {
+  source = "{declarations}\n{statements}"
+  _ = compile(source) catch rejected {
+    return rejected.mistakes.map(m => "{source[m.span.start..m.span.end]}: {m.message}")
+  }
+
+  []
+}
+
+test "a literal is read as its attribute's type" {
+  rollout = compile("{declarations} wave a: 0.25% where battery == 1.10 and 1.10 == installed")
+  [Wave { condition: :all_of([:test(first, _), :test(second, wording)]), share, .. }] =
+    rollout.waves else panic("there's one wave, with two tests")
+  expect share == 0.25 and wording == "1.10 == installed"
+  expect first == :compare(:attribute(3), :equal, :literal(:number(1.1)))
+  expect second is :compare(:literal(:version(_)), :equal, :attribute(5))
+}
+
+test "a type mistake is pointed out" {
+  (condition, expected) = each(
+    (`battery > "40"`, "\"40\": `battery` is a number, but \"40\" is text"),
+    ("battery > 1.2.3", "1.2.3: `battery` is a number, but 1.2.3 isn't"),
+    ("installed < 2.x", "2.x: `installed` is a version, but 2.x isn't"),
+    ("model == 7", "7: `model` is text, but 7 isn't in quotes"),
+    ("beta == 1", "1: `beta` is true or false, but 1 isn't"),
+    (`region != "EU"`, "\"EU\": `region` is one of \"eu\", \"us\", but \"EU\" isn't"),
+    (`model < "b"`, "model: `model` is text, but `<` needs a number or a version"),
+    ("battery < installed", "installed: `battery` is a number, but `installed` is a version"),
+    ("not battery", "battery: `battery` is a number, so it has to be compared with something"),
+    ("40", "40: `40` is a value, not a condition"),
+    ("1 < 2", "1: one side of a comparison has to be an attribute"),
+    ("1 in [1]", "1: `1` is a value, not an attribute"),
+    ("model in [region]", "region: a list holds values, and not names"),
+    ("ready is missing", "ready: `ready` is a condition, not an attribute"),
+    ("batery > 1", "batery: `batery` isn't declared above"),
+    (`model != ""`, "\"\": an empty cell is missing, so use `is missing`"),
+    (`model != "a "`, "\"a \": no value starts or ends with a space"),
+  )
+
+  expect refusals("wave a: 5% where {condition}") == [expected]
+}
+
+test "a mistake in a declaration is pointed out" {
+  (statement, expected) = each(
+    ("attribute ready: text", "ready: `ready` is already declared"),
+    ("let beta = true", "beta: `beta` is already declared"),
+    ("attribute id: text", "id: `id` is built in, so it can't be declared"),
+    ("let again = again", "again: `again` isn't declared above"),
+    (`attribute a: one of ["x", "x"]`, `"x": "x" is listed twice`),
+    (`attribute a: one of [1]`, "1: a choice is text in double quotes"),
+    ("wave last: 1% where true", "last: there's already a wave called `last`"),
+  )
+
+  expect refusals("{statement} wave last: 5% where true") == [expected]
+  expect refusals("") == [`"r": this release has no waves`]
+}
+
+test "a percentage is from 0 to 100" {
+  expect refusals("wave a: {each("0", "0.01", "100")}% where true").is_empty()
+  share = each("-1", "100.01", "0.001", "5x")
+  expect refusals("wave a: {share}% where true")
+    == ["{share}: a percentage is from 0 to 100, with at most two decimals"]
+}
+
+test "every mistake is reported in order, even where it couldn't affect the result" {
+  found = refusals("let unused = x wave a: 200% where true or y or battery in [1, true, 1.1.1]")
+  expect found.map(refusal => Text(refusal.cut(':').0)) == ["x", "200", "y", "true", "1.1.1"]
+}
+
+// Each operand, with its family of types. Literals are listed once for each family that they fit.
+const attributes: List<(Text, Text)> = [
+  ("id", "text"),
+  ("model", "text"),
+  ("region", "text"),
+  ("battery", "number"),
+  ("beta", "boolean"),
+  ("installed", "version"),
+]
+
+const literals: List<(Text, Text)> = [
+  (`"eu"`, "text"),
+  ("-1", "number"),
+  ("2.5", "number"),
+  ("2.5", "version"),
+  ("1.2.3", "version"),
+  ("true", "boolean"),
+]
+
+test "a comparison is accepted just when its types agree, and then it can be evaluated" {
+  operands = attributes + literals + [("ready", "condition")]
+  symbol = each("==", "!=", "<", "<=", ">", ">=")
+  for (left, _) in operands {
+    for (right, _) in operands {
+      is_sound = attributes.any(((name, family)) => {
+        (name == left or name == right)
+          and operands.has((left, family))
+          and operands.has((right, family))
+          and (symbol is "==" | "!=" or family is "number" | "version")
+      })
+
+      wave = "wave a: 5% where {left} {symbol} {right}"
+      expect refusals(wave).is_empty() == is_sound
+      if not is_sound { continue }
+
+      rollout = compile("{declarations} {wave}")
+      cells = ["d", "m", "us", "50", "true", "2.0"]
+      readings = List.filled_by(6, at => rollout.attributes[at].kind.parse(cells[at]))
+      expect rollout.waves[0].condition.evaluate(readings, [:yes]) != :unknown
+    }
+  }
+}
