@@ -1,0 +1,82 @@
+// Reads a CSV inventory, which has a row for each device and a column for each attribute.
+import csv
+import printf
+import unicode
+import ./conditions { Readings }
+import ./rollouts { Attribute, Device }
+
+pub data Flaw { line: Size, message: Text }
+pub data Unusable { flaws: List<Flaw> }
+
+pub fn Flaw.render(self, file: Str) -> Text {
+  "{file}:{@line}: error: {printf.replace_control_chars(@message)}"
+}
+
+// Fails with Unusable if anything is wrong, since a skipped row would hide a broken export.
+pub fn read(text: Str, attributes: [Attribute]) -> List<Device> {
+  var loader = Loader {}
+  loader.read_rows(text, attributes) catch e {
+    loader.flaws.push(Flaw { line: e.line, message: "{e.kind.message()}" })
+  }
+
+  if not loader.flaws.is_empty() { fail Unusable { flaws: loader.flaws } }
+  loader.devices
+}
+
+type Loader {
+  devices: List<Device> = [],
+  line_by_id: Map<Text, Size> = Map(),
+  flaws: List<Flaw> = [],
+}
+
+fn Loader.read_rows(edit self, text: Str, attributes: [Attribute]) {
+  var reader = csv.named_reader(text, ',')
+  reader.rename_columns(name => unicode.trim(name))
+
+  // An absent column is more likely a misspelling than an attribute that no device reports.
+  var columns = List<Size>()
+  for attribute in attributes {
+    if reader.names.find(attribute.name) is some(column) {
+      columns.push(column)
+    } else {
+      @flaws.push(Flaw { line: reader.line, message: "there's no column for `{attribute.name}`" })
+    }
+  }
+
+  if not @flaws.is_empty() { return }
+
+  while reader.next() {
+    cells = columns.map(column => unicode.trim(reader.row[column]))
+    @add_device(reader.line, cells, attributes) catch flaw { @flaws.push(flaw) }
+  }
+}
+
+// `cells` are in the order of `attributes`, of which the first is the id.
+fn Loader.add_device(edit self, line: Size, cells: [Str], attributes: [Attribute]) {
+  id = cells[0]
+  if id.is_empty() { fail Flaw { line, message: "this device has no id" } }
+
+  // A line break in an id would pass for a second device in a list of ids.
+  if id.char_list().any(c => c.is_unsafe_to_print()) {
+    fail Flaw { line, message: "this id has a control character" }
+  }
+
+  if @line_by_id.get(id) is some(first) {
+    fail Flaw { line, message: "the id \"{id}\" is already on line {first}" }
+  }
+
+  @line_by_id[id] = line
+  @devices.push(Device { id, readings: read_cells(line, cells, attributes) })
+}
+
+fn read_cells(line: Size, cells: [Str], attributes: [Attribute]) -> Readings {
+  var readings: Readings = List.filled(attributes.size, none)
+  for at, Attribute { name, kind } in attributes {
+    cell = cells[at]
+    if cell.is_empty() { continue }
+    readings[at] = kind.parse(cell)
+      else fail Flaw { line, message: "`{name}` is {kind.describe()}, but \"{cell}\" isn't" }
+  }
+
+  readings
+}
