@@ -3,13 +3,21 @@ import cli
 import io
 import system
 import ./checker
-import ./rollouts { Rollout }
+import ./inventory
+import ./reports
+import ./rollouts { Device, Rollout }
 
 // Chooses which devices get each wave of a firmware update.
 type Command =
   | check(rollout: cli.File)  // check a rollout file's syntax and types
+  | run(rollout: cli.File, inventory: cli.FileOrDash, RunOptions)  // list the selected devices
+
+data RunOptions {
+  wave: Text?,  // print only this wave's ids, one on each line
+}
 
 Command is cli.Cli
+RunOptions is cli.Cli { wave as "--wave NAME" }
 
 // Each case holds the message for the user.
 type Failure = rejected(Text) | cannot_run(Text) | output_lost(Text)
@@ -31,12 +39,28 @@ fn load_rollout(file: cli.File) -> Rollout {
   }
 }
 
+fn load_devices(file: cli.FileOrDash, rollout: Rollout) -> List<Device> {
+  bytes = io.reader_or_stdin(file.path()).read_all() catch e { fail Failure.cannot_run("{e}") }
+  text = bytes.utf8() else fail Failure.cannot_run("{file.text()} isn't UTF-8 text")
+  inventory.read(text, rollout.attributes) catch unusable {
+    fail rejection(unusable.flaws, flaw => flaw.render(file.text()))
+  }
+}
+
 // Returns the whole output, so that a command that fails prints none of it.
 fn answer(command: Command) -> Text {
   match command {
     :check(file) => {
       rollout = load_rollout(file)
       "{file.text()}: no mistakes in {rollout.waves.size.with_noun("wave", "waves")}\n"
+    }
+    :run(rollout_file, inventory_file, options) => {
+      rollout = load_rollout(rollout_file)
+      name =
+        options.wave else return reports.selection(rollout, load_devices(inventory_file, rollout))
+      wave = rollout.waves.find_where(wave => wave.name == name)
+        else fail Failure.cannot_run("there's no wave called \"{name}\"")
+      reports.wave_members(rollout, load_devices(inventory_file, rollout), wave)
     }
   }
 }

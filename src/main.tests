@@ -2,10 +2,12 @@
 import server/scenarios { CommandResult, run_command, start_command, write_file }
 
 const example_rollout: [u8] = embed "../examples/thermostat.rollout"
+const example_fleet: [u8] = embed "../examples/fleet.csv"
 
 fn with_tool(scene: fn()) {
   scenarios.run(main, autostart: false, () => {
     write_file("plan", example_rollout)
+    write_file("fleet", example_fleet)
     scene()
   })
 }
@@ -58,6 +60,57 @@ test "a file saved on Windows is read" with scenarios {
   })
 }
 
+test "run lists each wave's devices" with scenarios {
+  with_tool(() => {
+    expect run_command("run plan fleet") == printed("""
+      wave,id
+      testers,th-001
+      early,th-002
+      early,th-003
+      early,th-012
+      everyone,th-006
+      everyone,th-008
+      everyone,th-011
+      """)
+    expect run_command("run plan - --wave testers", input: example_fleet) == printed("th-001")
+    expect run_command("run plan fleet --wave late")
+      == refused(2, `rollout: there's no wave called "late"`)
+  })
+}
+
+test "a rule for devices outside a region never picks one with no region" with scenarios {
+  condition = each(`region != "eu"`, `not region == "eu"`, `region not in ["eu"]`, "not inside")
+  with_tool(() => {
+    write_file(
+      "plan",
+      """
+        release "r"
+        attribute region: text
+        let inside = region == "eu"
+        wave outside: 100% where {condition}
+        """,
+    )
+    expect run_command("run plan -", input: "id,region\na,eu\nb,\n\"c,1\",us\nd, \n")
+      == printed("wave,id\noutside,\"c,1\"")
+  })
+}
+
+test "nothing is selected if either file has a mistake" with scenarios {
+  with_tool(() => {
+    write_file("bad", concat([example_rollout, "wave late: 1% where model > 1"]))
+    outcome = run_command("run bad fleet")
+    expect outcome.exit_code == 1 and outcome.stdout == ""
+    expect outcome.stderr.starts_with("bad:15:21: error: `model` is text")
+
+    write_file("bad", concat([example_fleet, "th-013,T100,EU,50,2.0,true"]))
+    expect run_command("run plan bad") == refused(
+      1,
+      `bad:14: error: ` + "`region`" + ` is one of "eu", "us", "apac", but "EU" isn't`,
+    )
+    expect run_command("run plan -", input: [0xff]) == refused(2, "rollout: - isn't UTF-8 text")
+  })
+}
+
 test "a file that can't be read, and a wrong command line" with scenarios {
   with_tool(() => {
     expect run_command("check x") == refused(2, `rollout: "x": no such file or folder`)
@@ -89,4 +142,15 @@ test "a damaged rollout file is accepted or explained" (position: u16, new_byte:
     for mistake in rejected.mistakes { expect mistake.render("plan", source).ends_with("^") }
     return
   }
+}
+
+test "a damaged inventory is selected from or refused" (position: u16, new_byte: u8?) {
+  rollout = checker.compile(example_rollout.utf8_lossy())
+  text = damage(example_fleet, position, new_byte)
+  devices = inventory.read(text, rollout.attributes) catch unusable {
+    expect not unusable.flaws.is_empty()
+    return
+  }
+
+  expect rollout.select(devices).sum(ids => ids.size) <= devices.size
 }

@@ -27,6 +27,9 @@ END
 expect_exit 0 "$PROGRAM" check plan
 expect_text out 'no mistakes in 1 wave'
 
+printf 'id,region\na,eu\nb,\nc,us\n' | expect_exit 0 "$PROGRAM" run plan -
+printf 'wave,id\nabroad,c\n' | diff - out
+
 sed 's/"eu"/7/' plan > bad
 expect_exit 1 "$PROGRAM" check bad
 expect_text err 'bad:3:39: error:'
