@@ -1,0 +1,27 @@
+import random
+import ./checker
+import ./inventory
+import ./model { Plan, Unit }
+
+fn load(plan: Plan, units: [Unit]) -> (Rollout, List<Device>) {
+  rollout = checker.compile(plan.text())
+  devices = inventory.read(model.inventory_text(units), rollout.attributes)
+  (rollout, devices)
+}
+
+// The model always sees the whole fleet in order, and the program sees a shuffled part of it.
+test "any part of the fleet, in any order, is picked as the model says" (plan: Plan, seed: u8) {
+  var units = model.fleet(), rng = random.new(seed)
+  rng.shuffle(edit units)
+  units.truncate(units.size - rng.below(units.size))
+  (rollout, devices) = load(plan, units)
+
+  var expected = "wave,id\n"
+  for at, all_ids in plan.picks(model.fleet()) {
+    ids = all_ids.filter(id => units.any(unit => unit.id == id))
+    expect wave_members(rollout, devices, at) == ids.map(id => "{id}\n").join("")
+    for id in ids { expected.add("w{at},{id}\n") }
+  }
+
+  expect selection(rollout, devices) == expected
+}
