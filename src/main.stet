@@ -3,6 +3,7 @@ import cli
 import io
 import system
 import ./checker
+import ./explanations
 import ./inventory
 import ./reports
 import ./rollouts { Device, Rollout }
@@ -11,6 +12,7 @@ import ./rollouts { Device, Rollout }
 type Command =
   | check(rollout: cli.File)  // check a rollout file's syntax and types
   | run(rollout: cli.File, inventory: cli.FileOrDash, RunOptions)  // list the selected devices
+  | explain(rollout: cli.File, inventory: cli.FileOrDash, id: Text)  // explain a device's outcome
 
 data RunOptions {
   wave: Text?,  // print only this wave's ids, one on each line
@@ -61,6 +63,13 @@ fn answer(command: Command) -> Text {
       wave = rollout.waves.find_where(wave => wave.name == name)
         else fail Failure.cannot_run("there's no wave called \"{name}\"")
       reports.wave_members(rollout, load_devices(inventory_file, rollout), wave)
+    }
+    :explain(rollout_file, inventory_file, id) => {
+      rollout = load_rollout(rollout_file)
+      devices = load_devices(inventory_file, rollout)
+      device = devices.first_where(device => device.id == id)
+        else fail Failure.cannot_run("there's no device with the id \"{id}\"")
+      explanations.explain(rollout, device)
     }
   }
 }

@@ -95,6 +95,15 @@ test "a rule for devices outside a region never picks one with no region" with s
   })
 }
 
+test "explain finds a device by its id" with scenarios {
+  with_tool(() => {
+    expect run_command("explain plan fleet th-002").stdout.starts_with("th-002 is in wave early.\n")
+    expect run_command("explain plan fleet th-004").stdout.starts_with("th-004 is not in any wave.")
+    expect run_command("explain plan fleet th-999")
+      == refused(2, `rollout: there's no device with the id "th-999"`)
+  })
+}
+
 test "nothing is selected if either file has a mistake" with scenarios {
   with_tool(() => {
     write_file("bad", concat([example_rollout, "wave late: 1% where model > 1"]))

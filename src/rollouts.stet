@@ -3,7 +3,7 @@ import sha256
 import ./conditions { Condition, Readings, Truth }
 import ./values { Type }
 
-type Hundredths = Decimal(2)
+pub type Hundredths = Decimal(2)
 pub type Percent = Hundredths where 0 <= it <= 100
 
 // A device's place in the queue for one release. A wave of 5% reaches the buckets below 5.00.

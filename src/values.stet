@@ -40,6 +40,15 @@ pub fn Type.compares_with(self, other: Type) -> Bool {
   self == other or (self is :text | :one_of(_) and other is :text | :one_of(_))
 }
 
+pub fn Value.spelling(self) -> Text {
+  match self {
+    :text(text) => "\"{text}\""
+    :number(number) => number.text().without_trailing_zeros()
+    :boolean(flag) => "{flag}"
+    :version(version) => version.spelling()
+  }
+}
+
 pub fn Value.is_below(self, other: Value) -> Bool {
   match (self, other) {
     (:number(a), :number(b)) => a < b

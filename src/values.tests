@@ -15,6 +15,11 @@ test "a value of another type is refused" {
   expect Type.one_of(["eu", "us"]).parse("EU") is none
 }
 
+test "a number is spelled without the zeros after its decimals" {
+  text = each("0", "100", "-47.5", "0.000001")
+  expect value(:number, text).spelling() == text
+}
+
 test "1.10 is below 1.9 as a number, and above it as a version" {
   expect value(:number, "1.10").is_below(value(:number, "1.9"))
   expect value(:version, "1.9").is_below(value(:version, "1.10"))

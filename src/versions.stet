@@ -34,6 +34,16 @@ pub fn parse(text: Str) -> Version? {
   Version { numbers, is_final: suffix is none, pre_release }
 }
 
+// Writes at least three numbers, as is usual.
+pub fn Version.spelling(self) -> Text {
+  var numbers = @numbers.map(number => "{number}")
+  while numbers.size < 3 { numbers.push("0") }
+  if @is_final { return numbers.join(".") }
+
+  labels = @pre_release.map(label => if label.word == "" { "{label.number}" } else { label.word })
+  "{numbers.join(".")}-{labels.join(".")}"
+}
+
 fn is_label(text: Str) -> Bool {
   not text.is_empty() and text.bytes.all(c => label_characters.has(c))
 }

@@ -22,6 +22,11 @@ test "three numbers compare as a tuple does" (a: (u8, u8, u8), b: (u8, u8, u8)) 
   expect (version("{a.0}.{a.1}.{a.2}") < version("{b.0}.{b.1}.{b.2}")) == (a < b)
 }
 
+test "a version's spelling reads back as the same version" {
+  for text in rising { expect version(version(text).spelling()) == version(text) }
+  expect version("0").spelling() == "0.0.0"
+}
+
 test "a malformed version is refused" {
   text = each("", "v1", "1.", ".1", "1..2", "-1", "1-", "1+", "1-a..b", "1.x", "1 .2", "1-é")
   expect parse(text) is none

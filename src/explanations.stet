@@ -1,0 +1,101 @@
+// Explains one device's outcome. Every verdict comes from the functions that make the selection.
+import printf
+import unicode
+import ./conditions { Condition, Readings, Test, Truth }
+import ./rollouts { Bucket, Device, Rollout, Standing }
+
+// A test against a list of thousands of ids would bury the rest of the explanation.
+const max_wording_columns = 80
+
+pub fn explain(rollout: Rollout, device: Device) -> Text {
+  named = rollouts.evaluate_definitions(rollout.definitions, device.readings)
+  place = rollouts.bucket(rollout.release, device.id)
+  taker = rollout.wave_for(device)
+  var page = Page { rollout, readings: device.readings, named }
+
+  page.add_line(
+    if taker is some(at) {
+      "{device.id} is in wave {rollout.waves[at].name}."
+    } else {
+      "{device.id} is not in any wave."
+    }
+  )
+  page.add_line("Its bucket for {rollout.release} is {place}.")
+
+  for definition in rollout.definitions {
+    page.add_section("let {definition.name}", definition.condition)
+  }
+
+  for at, wave in rollout.waves {
+    standing = wave.standing(device.readings, named, place)
+    share = wave.share.text().without_trailing_zeros()
+    verdict = if standing == :within_share and taker is some(first) and first != at {
+      "not taken, as wave {rollout.waves[first].name} took it first"
+    } else {
+      describe(standing, place, share)
+    }
+
+    page.add_section("wave {wave.name} ({share}%): {verdict}", wave.condition)
+  }
+
+  page.text
+}
+
+fn describe(standing: Standing, place: Bucket, share: Str) -> Text {
+  match standing {
+    :unmatched => "not taken, as the condition is false"
+    :unknown => "not taken, as the condition is unknown"
+    :beyond_share => "not taken, as bucket {place} is not below {share}"
+    :within_share => "taken, as the condition is true and bucket {place} is below {share}"
+  }
+}
+
+type Page { rollout: read Rollout, readings: read Readings, named: [Truth], text: Text = "" }
+
+fn Page.add_line(edit self, line: Str) { @text.add("{printf.replace_control_chars(line)}\n") }
+
+fn Page.add_section(edit self, heading: Str, condition: Condition) {
+  @add_line("")
+  @add_line(heading)
+  @add_tree(condition, 0)
+}
+
+// Shows every part of a condition beside its result, even a part that didn't decide anything.
+fn Page.add_tree(edit self, condition: Condition, depth: Size) {
+  truth = condition.evaluate(@readings, @named)
+  @add_line("  {truth.text.pad_end(7)}  {"  ".repeat(depth)}{@label(condition)}")
+
+  match condition {
+    :negation(inner) => @add_tree(inner, depth + 1)
+    :all_of(parts) | :any_of(parts) => for part in parts { @add_tree(part, depth + 1) }
+    :constant(_) | :test(_, _) | :named(_) => {}
+  }
+}
+
+fn Page.label(self, condition: Condition) -> Text {
+  match condition {
+    :constant(holds) => "{holds}"
+    :named(at) => @rollout.definitions[at].name
+    :negation(_) => "not"
+    :all_of(_) => "all of"
+    :any_of(_) => "any of"
+    :test(test, wording) => {
+      evidence = attributes_read(test).map(at => @reading(at)).join(", ")
+      "{unicode.truncate(wording, max_wording_columns, "...")}  ({evidence})"
+    }
+  }
+}
+
+fn Page.reading(self, attribute: Size) -> Text {
+  value = @readings[attribute].map(value => value.spelling()) else "missing"
+  "{@rollout.attributes[attribute].name} is {value}"
+}
+
+fn attributes_read(test: Test) -> List<Size> {
+  match test {
+    :compare(left, _, right) => {
+      [left, right].filter_map(side => if side is :attribute(at) { at } else { none })
+    }
+    :is_among(at, _) | :is_missing(at) => [at]
+  }
+}

@@ -1,0 +1,79 @@
+import ./checker
+import ./inventory
+import ./model { Plan }
+
+fn explain_first(source: Str, csv_text: Str) -> Text {
+  rollout = checker.compile(source)
+  explain(rollout, inventory.read(csv_text, rollout.attributes)[0])
+}
+
+test "each verdict, with the values behind it" {
+  source = """
+    release "fw-2.4.0"
+    attribute region: text
+    attribute installed: version
+    attribute floor: version
+    let recent = installed >= floor
+    wave a: 100% where not region == "eu" or false
+    wave b: 100% where region is not missing
+    wave c: 12.44% where recent
+    wave d: 12.45% where recent and id in ["dev-001"]
+    wave e: 100% where true
+    """
+  expect explain_first(source, "id,region,installed,floor\ndev-001,,2.1-rc.1,2") == """
+    dev-001 is in wave d.
+    Its bucket for fw-2.4.0 is 12.44.
+
+    let recent
+      true     installed >= floor  (installed is 2.1.0-rc.1, floor is 2.0.0)
+
+    wave a (100%): not taken, as the condition is unknown
+      unknown  any of
+      unknown    not
+      unknown      region == "eu"  (region is missing)
+      false      false
+
+    wave b (100%): not taken, as the condition is false
+      false    not
+      true       region is missing  (region is missing)
+
+    wave c (12.44%): not taken, as bucket 12.44 is not below 12.44
+      true     recent
+
+    wave d (12.45%): taken, as the condition is true and bucket 12.44 is below 12.45
+      true     all of
+      true       recent
+      true       id in ["dev-001"]  (id is "dev-001")
+
+    wave e (100%): not taken, as wave d took it first
+      true     true
+
+    """
+}
+
+test "a reported value can't add a line or a terminal code" {
+  source = `release "r" attribute note: text wave a: 0% where note == "x"`
+  expect explain_first(source, "id,note\na,\"1\n\u{1b}2\"")
+    .ends_with("(note is \"1\u{fffd}\u{fffd}2\")\n")
+}
+
+test "an explanation agrees with the model" (plan: Plan, number: u8) {
+  units = model.fleet()
+  unit = units[Int(number) % units.size]
+  taker = plan.picks(units).find_where(ids => ids.has(unit.id))
+  lines = explain_first(plan.text(), model.inventory_text([unit])).lines().map(line => Text(line))
+  outcome = if taker is some(at) { "in wave w{at}" } else { "not in any wave" }
+  expect lines[0] == "{unit.id} is {outcome}."
+
+  for at, (rule, share) in plan.waves() {
+    verdict = match plan.holds(rule, unit) {
+      none => "not taken, as the condition is unknown"
+      some(false) => "not taken, as the condition is false"
+      some(true) if taker == at => "taken"
+      some(true) if unit.is_within(share) => "not taken, as wave w"
+      some(true) => "not taken, as bucket"
+    }
+
+    expect lines.any(line => line.starts_with("wave w{at} ({share.text}%): {verdict}"))
+  }
+}
