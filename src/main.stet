@@ -12,6 +12,7 @@ import ./rollouts { Device, Rollout }
 type Command =
   | check(rollout: cli.File)  // check a rollout file's syntax and types
   | run(rollout: cli.File, inventory: cli.FileOrDash, RunOptions)  // list the selected devices
+  | summary(rollout: cli.File, inventory: cli.FileOrDash)  // count the devices in each wave
   | explain(rollout: cli.File, inventory: cli.FileOrDash, id: Text)  // explain a device's outcome
 
 data RunOptions {
@@ -63,6 +64,10 @@ fn answer(command: Command) -> Text {
       wave = rollout.waves.find_where(wave => wave.name == name)
         else fail Failure.cannot_run("there's no wave called \"{name}\"")
       reports.wave_members(rollout, load_devices(inventory_file, rollout), wave)
+    }
+    :summary(rollout_file, inventory_file) => {
+      rollout = load_rollout(rollout_file)
+      reports.summary(rollout, load_devices(inventory_file, rollout))
     }
     :explain(rollout_file, inventory_file, id) => {
       rollout = load_rollout(rollout_file)

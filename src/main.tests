@@ -95,6 +95,19 @@ test "a rule for devices outside a region never picks one with no region" with s
   })
 }
 
+test "summary counts each wave's devices" with scenarios {
+  with_tool(() => {
+    expect run_command("summary plan fleet") == printed("""
+      wave      share  taken  taken earlier  beyond share  unknown  unmatched
+      testers    100%      1              0             0        1         10
+      early       25%      3              0             2        2          5
+      everyone   100%      3              4             0        1          4
+
+      Selected 7 of 12.
+      """)
+  })
+}
+
 test "explain finds a device by its id" with scenarios {
   with_tool(() => {
     expect run_command("explain plan fleet th-002").stdout.starts_with("th-002 is in wave early.\n")

@@ -1,5 +1,6 @@
 // Reports on a whole inventory.
 import csv
+import unicode
 import ./rollouts { Device, Rollout }
 
 // Lists each selected device beside its wave, as CSV.
@@ -18,4 +19,52 @@ pub fn wave_members(rollout: Rollout, devices: [Device], wave: Size) -> Text {
   var out = ""
   for id in rollout.select(devices)[wave] { out.add("{id}\n") }
   out
+}
+
+// Each device is counted in just one of these for each wave.
+type Tally {
+  taken: Int = 0,
+  taken_earlier: Int = 0,
+  beyond_share: Int = 0,
+  unknown: Int = 0,
+  unmatched: Int = 0,
+}
+
+fn tally(rollout: Rollout, devices: [Device]) -> List<Tally> {
+  var tallies = List.filled(rollout.waves.size, Tally {})
+  for device in devices {
+    named = rollouts.evaluate_definitions(rollout.definitions, device.readings)
+    place = rollouts.bucket(rollout.release, device.id)
+    taker = rollout.wave_for(device)
+    for at, wave in rollout.waves {
+      edit counts = tallies[at]
+      match wave.standing(device.readings, named, place) {
+        :within_share if taker == at => counts.taken += 1
+        :within_share => counts.taken_earlier += 1
+        :beyond_share => counts.beyond_share += 1
+        :unknown => counts.unknown += 1
+        :unmatched => counts.unmatched += 1
+      }
+    }
+  }
+
+  tallies
+}
+
+// Shows how many devices each wave takes, and why it leaves the others.
+pub fn summary(rollout: Rollout, devices: [Device]) -> Text {
+  tallies = tally(rollout, devices)
+
+  var rows: List<List<Text>> = [
+    ["wave", "share", "taken", "taken earlier", "beyond share", "unknown", "unmatched"],
+  ]
+  for at, Tally { taken, taken_earlier, beyond_share, unknown, unmatched } in tallies {
+    wave = rollout.waves[at]
+    var row: List<Text> = [wave.name, "{wave.share.text().without_trailing_zeros()}%"]
+    for count in [taken, taken_earlier, beyond_share, unknown, unmatched] { row.push("{count}") }
+    rows.push(row)
+  }
+
+  grid = unicode.format_table(rows, [:left, :right, :right, :right, :right, :right, :right])
+  "{grid}\nSelected {tallies.sum(counts => counts.taken)} of {devices.size}.\n"
 }

@@ -25,3 +25,22 @@ test "any part of the fleet, in any order, is picked as the model says" (plan: P
 
   expect selection(rollout, devices) == expected
 }
+
+test "the summary's counts are the model's" (plan: Plan) {
+  units = model.fleet()
+  (rollout, devices) = load(plan, units)
+  picks = plan.picks(units)
+  tallies = tally(rollout, devices)
+
+  for at, (rule, share) in plan.waves() {
+    matching = units.filter(unit => plan.holds(rule, unit) == true)
+    within = matching.count(unit => unit.is_within(share))
+    expect tallies[at] == Tally {
+      taken: picks[at].size,
+      taken_earlier: within - picks[at].size,
+      beyond_share: matching.size - within,
+      unknown: units.count(unit => plan.holds(rule, unit) is none),
+      unmatched: units.count(unit => plan.holds(rule, unit) == false),
+    }
+  }
+}
