@@ -1,0 +1,67 @@
+#!/usr/bin/env python3
+"""Runs each command of the built program, $PROGRAM, on a large fleet and a large rollout file."""
+import hashlib
+import os
+import subprocess
+import sys
+
+DEVICES = int(sys.argv[1]) if len(sys.argv) > 1 else 200_000
+REGIONS = ["eu", "us", "apac", ""]
+
+
+def rollout(*arguments):
+    command = [os.environ["PROGRAM"], *arguments]
+    return subprocess.run(command, check=True, stdout=subprocess.PIPE, text=True).stdout
+
+
+def name(number):
+    return f"dev-{number:08}"
+
+
+def bucket(number):
+    return int(hashlib.sha256(f"large:{name(number)}".encode()).hexdigest()[:8], 16) % 10_000
+
+
+def expected_wave(number):
+    if number < 50_000 and number % 5 == 0:
+        return "listed"
+    if number % 101 < 40 or number % 13 >= 10:
+        return None
+    if REGIONS[number % 4] in ("us", "apac") and bucket(number) < 1250:
+        return "abroad"
+    return "rest" if bucket(number) < 5000 else None
+
+
+with open("fleet.csv", "w") as fleet:
+    fleet.write("id,region,battery,installed\n")
+    for n in reversed(range(DEVICES)):
+        fleet.write(f"{name(n)},{REGIONS[n % 4]},{n % 101},2.{n % 13}.1\n")
+
+# It has a list of 10,000 ids, the deepest nesting that's allowed, and definitions that would take
+# 2^40 steps if each were evaluated wherever it's used.
+with open("plan", "w") as plan:
+    plan.write('release "large"\n')
+    plan.write("attribute region: text attribute battery: number attribute installed: version\n")
+    plan.write("let ready0 = battery >= 40 and installed < 2.10\n")
+    for n in range(40):
+        plan.write(f"let ready{n + 1} = ready{n} and ready{n}\n")
+    ids = ", ".join(f'"{name(n)}"' for n in range(0, 50_000, 5))
+    plan.write(f"wave listed: 100% where id in [{ids}]\n")
+    plan.write(f'wave abroad: 12.5% where ready40 and {"not " * 255}region == "eu"\n')
+    plan.write("wave rest: 50% where ready40\n")
+
+waves = [expected_wave(n) for n in range(DEVICES)]
+rows = [
+    f"{wave},{name(n)}"
+    for wave in ("listed", "abroad", "rest")
+    for n in range(DEVICES)
+    if waves[n] == wave
+]
+
+assert rollout("check", "plan") == "plan: no mistakes in 3 waves\n"
+assert rollout("run", "plan", "fleet.csv").splitlines() == ["wave,id", *rows]
+assert rollout("summary", "plan", "fleet.csv").endswith(f"Selected {len(rows)} of {DEVICES}.\n")
+
+explanation = rollout("explain", "plan", "fleet.csv", name(5))
+assert explanation.startswith(f"{name(5)} is in wave listed.\n")
+assert max(len(line) for line in explanation.splitlines()) < 1000
