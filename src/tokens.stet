@@ -25,6 +25,8 @@ const numeral_characters =
 
 // The last token is always :end. It sits just after the one before, where something may be missing.
 pub fn split(source: Str) -> List<Token> {
+  refuse_lone_returns(source)
+
   var input = scan.new(source, scan.Comments { line: "#" }), tokens = List<Token>()
   while input.skip_to_token() is some(first) {
     start = input.offset()
@@ -39,6 +41,16 @@ pub fn split(source: Str) -> List<Token> {
   end = tokens.last()?.span.end else 0
   tokens.push(Token { kind: :end, text: "", span: Span { start: end, end } })
   tokens
+}
+
+// An editor may show a lone CR as a line break, though a comment would run on past it and swallow
+// what looks like the next line of a condition.
+fn refuse_lone_returns(source: Str) {
+  for at, byte in source.bytes {
+    if byte == '\r' and source.get(at + 1) != '\n' {
+      fail Mistake { span: Span { start: at, end: at + 1 }, message: "end a line with LF or CR LF" }
+    }
+  }
 }
 
 fn read_token(edit input: scan.Scanner, first: u8) -> Kind {
