@@ -19,3 +19,23 @@
 4. A type mistake is rejected, with its location, before anything is selected.
 5. No device is in two waves, or in a wave whose condition it doesn't meet.
 6. The explanation of a device agrees with the list.
+
+## Other rules
+- Ids and text are compared exactly, so case matters. Only `true` and `false` in the inventory may be
+  in any case.
+- Only an empty or blank cell is missing. In a `text` column, `N/A` and `null` are ordinary values,
+  so use `one of` where an export might write those.
+- A condition can't compare with empty text, or text that starts or ends with a space, since no cell
+  could match it.
+- An id can't have a control character or a mark that changes the direction of text.
+- A row with more or fewer cells than the header is refused, and so is a header that repeats a name.
+- A name has ASCII letters, digits, `_` and `-`, starts with a letter or `_`, and isn't a keyword.
+  Attributes and `let`s share one set of names, and waves have their own.
+- A rollout file needs at least one wave, and a list at least one value.
+- Lines end with LF or CR LF. A lone CR is refused.
+- Parentheses and `not` may nest 255 deep, so that no file can overflow the stack.
+- A number is within about ±9 trillion, and is refused rather than rounded.
+- A version has no leading `v`, and any `+build` part is ignored. `2.4.0-rc.1` is below `2.4.0`.
+- Waves are listed in the file's order, and each wave's ids in byte order.
+- Only the first syntax error is reported. All other mistakes are found at once, and the first 20 are
+  shown. The inventory isn't read until the rollout file has none.
