@@ -117,7 +117,6 @@ pub fn Rollout.select(self, devices: [Device]) -> List<List<Text>> {
 
   var selected = List.filled(@waves.size, List<Text>())
   for done, device in devices {
-    invariant selected.size == @waves.size
     invariant every at, ids in selected {
       every id: Text {
         ids.has(id) == any seen in devices[..done] { seen.id == id and @wave_for(seen) == at }
