@@ -37,5 +37,5 @@
 - A number is within about ±9 trillion, and is refused rather than rounded.
 - A version has no leading `v`, and any `+build` part is ignored. `2.4.0-rc.1` is below `2.4.0`.
 - Waves are listed in the file's order, and each wave's ids in byte order.
-- Only the first syntax error is reported. All other mistakes are found at once, and the first 20 are
-  shown. The inventory isn't read until the rollout file has none.
+- Only the first syntax error is reported. Other mistakes are reported together, up to 20, with one
+  for each bad comparison or row. The inventory isn't read until the rollout file has none.
