@@ -66,7 +66,7 @@ test "an explanation agrees with the model" (plan: Plan, number: u8) {
   expect lines[0] == "{unit.id} is {outcome}."
 
   for at, (rule, share) in plan.waves() {
-    verdict = match plan.holds(rule, unit) {
+    verdict = match rule.holds(unit) {
       none => "not taken, as the condition is unknown"
       some(false) => "not taken, as the condition is false"
       some(true) if taker == at => "taken"

@@ -3,25 +3,44 @@
 import codec
 import sha256
 
-// Each attribute has three values, numbered in rising order.
+// Each attribute's values are numbered in rising order. A flag has two, and the others have three.
 pub type Rank = Int where 0 <= it <= 2
-pub type Ranked = battery | installed
 pub type Relation = eq | ne | lt | le | gt | ge
 
-const regions: List<Text> = ["apac", "eu", "us"]
-const levels: List<Text> = ["9", "9.5", "10"]
-const releases: List<Text> = ["1.9", "1.10.0-rc.1", "1.10"]
+// Attributes come in pairs that can be compared with each other.
+pub table Field | declared: Str                 | values: Str               | is_ordered: Bool {
+  region        | `one of ["us", "apac", "eu"]` | `"apac" "eu" "us"`        | false
+  home          | "text"                        | `"apac" "eu" "us"`        | false
+  battery       | "number"                      | "9 9.5 10"                | true
+  reserve       | "number"                      | "9.0 9.50 10.000000"      | true
+  installed     | "version"                     | "1.9 1.10.0-rc.1 1.10"    | true
+  floor         | "version"                     | "1.9.0 1.10-rc.1 1.10+b7" | true
+  beta          | "boolean"                     | "false true"              | false
+  enrolled      | "boolean"                     | "false true"              | false
+}
+
 const symbols: List<Text> = ["==", "!=", "<", "<=", ">", ">="]
 
+fn Field.partner(self) -> Field { Field.all[Int(self) ^ 1] }
+fn Field.fit(self, rank: Rank) -> Int { rank % @values.words().count() }
+fn Field.literal(self, rank: Rank) -> Text { @values.words().list()[@fit(rank)] }
+
+// An attribute that has no order gets `==` or `!=` in place of the other relations.
+fn Field.allowed(self, relation: Relation) -> Int {
+  if @is_ordered { Int(relation) } else { Int(relation) % 2 }
+}
+
 pub type Rule =
-  | anyone
+  | constant(Bool)
   | beta
-  | shared  // The file's one definition.
-  | compare(Ranked, Relation, Rank)
-  | limit_first(Rank, Relation, Ranked)
-  | region_is(Rank)
-  | region_outside(Rank, Rank)
-  | no_region
+  | named(back: Rank)  // One of the last three definitions, or false if there's none yet.
+  | compare(Field, Relation, Rank)
+  | limit_first(Rank, Relation, Field)
+  | with_partner(Field, Relation)
+  | inside(Field, Rank, Rank)
+  | outside(Field, Rank, Rank)
+  | absent(Field)
+  | present(Field)
   | opposite(Rule)
   | both(Rule, Rule)
   | either(Rule, Rule)
@@ -34,105 +53,148 @@ pub table Share | text: Str | hundredths: Int {
   nobody        | "0"       | 0
 }
 
-pub data Plan { first: (Rule, Share), later: List<(Rule, Share)>, shared: Rule }
-pub data Unit { id: Text, region: Rank?, battery: Rank?, installed: Rank?, beta: Bool? }
+// Most statements build on a definition, since a generated Rule by itself seldom names one.
+pub type Body =
+  | alone(Rule)
+  | narrows(back: Rank, Rule)
+  | widens(back: Rank, Rule)
+  | excludes(back: Rank, Rule)
 
-// Has a unit for every combination of values and gaps, sorted by id.
+fn Body.rule(self) -> Rule {
+  match self {
+    :alone(rule) => rule
+    :narrows(back, rule) => :both(:named(back), rule)
+    :widens(back, rule) => :either(rule, :named(back))
+    :excludes(back, rule) => :both(rule, :opposite(:named(back)))
+  }
+}
+
+pub data Stage { definitions: List<Body>, body: Body, share: Share }
+pub data Plan { first: Stage, later: List<Stage> }
+pub data Unit { id: Text, ranks: List<Rank?> }
+
+// Has every combination of values and gaps for the first attribute of each pair, and for the two
+// attributes of any one pair. It's sorted by id.
 pub fn fleet() -> List<Unit> {
-  List.filled_by(192, n => Unit {
-    id: "u{n.zero_pad(3)}",
-    region: Rank.of(n % 4),
-    battery: Rank.of(n / 4 % 4),
-    installed: Rank.of(n / 16 % 4),
-    beta: if n < 64 { none } else { n < 128 },
+  List.filled_by(192, n => {
+    (a, b, c, d) = (n % 4, n / 4 % 4, n / 16 % 4, n / 64)
+    ranks = [a, (b + c) % 4, b, (c + a) % 4, c, (a + b + d) % 4].map(rank => Rank.of(rank))
+    flags = [d, (a + b + c) % 3].map(rank => if rank == 0 { none } else { Rank.of(2 - rank) })
+    Unit { id: "u{n.zero_pad(3)}", ranks: ranks + flags }
   })
 }
 
+// The columns aren't in the order of the declarations.
 pub fn inventory_text(units: [Unit]) -> Text {
-  var text = "beta,installed,id,battery,region\n"
+  columns = Field.all.reversed()
+  var text = "{columns.map(field => Text(field.name)).join(",")},id\n"
   for unit in units {
-    beta = if unit.beta is some(flag) { "{flag}" } else { "" }
-    text.add("{beta},{cell(releases, unit.installed)},{unit.id},")
-    text.add("{cell(levels, unit.battery)},{cell(regions, unit.region)}\n")
+    for field in columns {
+      text.add("{unit.rank(field).map(rank => field.literal(rank)) else ""},")
+    }
+
+    text.add("{unit.id}\n")
   }
 
   text
 }
 
-fn cell(spellings: [Text], rank: Rank?) -> Text {
-  if rank is some(at) { spellings[at] } else { "" }
-}
-
-pub fn Plan.waves(self) -> List<(Rule, Share)> {
-  var waves = copy @later.first_items(3)
-  waves.insert(0, @first)
-  waves
+fn Plan.stages(self) -> List<Stage> {
+  var stages = copy @later.first_items(3)
+  stages.insert(0, @first)
+  for edit stage in stages { stage.definitions.truncate(2) }
+  stages
 }
 
 pub fn Plan.text(self) -> Text {
-  var text = """
-    release "model"
-    attribute region: text
-    attribute battery: number
-    attribute installed: version
-    attribute beta: boolean
-    let shared = {written(@shared, "false")}
-    """
-  for at, (rule, share) in @waves() {
-    text.add("\nwave w{at}: {share.text}% where {written(rule, "shared")}")
+  var text = "release \"model\"", defined = 0
+  for field in Field.all { text.add("\nattribute {field.name}: {field.declared}") }
+  for at, stage in @stages() {
+    for body in stage.definitions {
+      text.add("\nlet d{defined} = {written(body.rule(), defined)}")
+      defined += 1
+    }
+
+    text.add("\nwave w{at}: {stage.share.text}% where {written(stage.body.rule(), defined)}")
   }
 
   text
 }
 
 // Uses parentheses only where precedence needs them. `level` is 1 inside `and`, and 2 after `not`.
-fn written(rule: Rule, shared: Str, level: Int = 0) -> Text {
+fn written(rule: Rule, defined: Int, level: Int = 0) -> Text {
   text = match rule {
-    :anyone => "true"
+    :constant(holds) => "{holds}"
     :beta => "beta"
-    :shared => Text(shared)
-    :compare(field, relation, rank) => "{field.name} {symbols[Int(relation)]} {limit(field, rank)}"
-    :limit_first(rank, relation, field) => {
-      "{limit(field, rank)} {symbols[Int(relation)]} {field.name}"
+    :named(back) => if defined == 0 { "false" } else { "d{max(defined - 1 - back, 0)}" }
+    :compare(field, relation, rank) => {
+      "{field.name} {symbols[field.allowed(relation)]} {field.literal(rank)}"
     }
-    :region_is(rank) => "region == \"{regions[rank]}\""
-    :region_outside(a, b) => "region not in [\"{regions[a]}\", \"{regions[b]}\"]"
-    :no_region => "region is missing"
-    :opposite(inner) => "not {written(inner, shared, 2)}"
-    :both(a, b) => "{written(a, shared, 1)} and {written(b, shared, 1)}"
-    :either(a, b) => "{written(a, shared)} or {written(b, shared)}"
+    :limit_first(rank, relation, field) => {
+      "{field.literal(rank)} {symbols[field.allowed(relation)]} {field.name}"
+    }
+    :with_partner(field, relation) => {
+      "{field.name} {symbols[field.allowed(relation)]} {field.partner().name}"
+    }
+    :inside(field, a, b) => "{field.name} in [{field.literal(a)}, {field.literal(b)}]"
+    :outside(field, a, b) => "{field.name} not in [{field.literal(a)}, {field.literal(b)}]"
+    :absent(field) => "{field.name} is missing"
+    :present(field) => "{field.name} is not missing"
+    :opposite(inner) => "not {written(inner, defined, 2)}"
+    :both(a, b) => "{written(a, defined, 1)} and {written(b, defined, 1)}"
+    :either(a, b) => "{written(a, defined)} or {written(b, defined)}"
   }
 
   needs_parentheses = (rule is :either(_, _) and level >= 1) or (rule is :both(_, _) and level == 2)
   if needs_parentheses { "({text})" } else { text }
 }
 
-fn limit(field: Ranked, rank: Rank) -> Text {
-  if field == :battery { levels[rank] } else { releases[rank] }
+// Returns each wave's rule, with every name replaced by the rule that it stands for.
+pub fn Plan.waves(self) -> List<(Rule, Share)> {
+  var definitions = List<Rule>(), waves = List<(Rule, Share)>()
+  for stage in @stages() {
+    for body in stage.definitions { definitions.push(expanded(body.rule(), definitions)) }
+    waves.push((expanded(stage.body.rule(), definitions), stage.share))
+  }
+
+  waves
+}
+
+fn expanded(rule: Rule, definitions: [Rule]) -> Rule {
+  match rule {
+    :named(back) => definitions.last_items(back + 1).first() else :constant(false)
+    :opposite(inner) => :opposite(expanded(inner, definitions))
+    :both(a, b) => :both(expanded(a, definitions), expanded(b, definitions))
+    :either(a, b) => :either(expanded(a, definitions), expanded(b, definitions))
+    else => rule
+  }
 }
 
 // Returns none for unknown.
-pub fn Plan.holds(self, rule: Rule, unit: Unit) -> Bool? {
-  holds(rule, unit, holds(@shared, unit, false))
-}
-
-fn holds(rule: Rule, unit: Unit, shared: Bool?) -> Bool? {
-  match rule {
-    :anyone => true
-    :beta => unit.beta
-    :shared => shared
-    :compare(field, relation, rank) => relates(try unit.rank(field), relation, rank)
-    :limit_first(rank, relation, field) => relates(rank, relation, try unit.rank(field))
-    :region_is(rank) => (try unit.region) == rank
-    :region_outside(a, b) => not [a, b].has(try unit.region)
-    :no_region => unit.region is none
-    :opposite(inner) => not (try holds(inner, unit, shared))
-    :both(a, b) => match (holds(a, unit, shared), holds(b, unit, shared)) {
+pub fn Rule.holds(self, unit: Unit) -> Bool? {
+  match self {
+    :constant(holds) => holds
+    :beta => (try unit.rank(:beta)) == 1
+    :named(_) => panic("Plan.waves replaces every name")
+    :compare(field, relation, rank) =>
+      field.relates(try unit.rank(field), relation, field.fit(rank))
+    :limit_first(rank, relation, field) => {
+      field.relates(field.fit(rank), relation, try unit.rank(field))
+    }
+    :with_partner(field, relation) => {
+      field.relates(try unit.rank(field), relation, try unit.rank(field.partner()))
+    }
+    :inside(field, a, b) => [field.fit(a), field.fit(b)].has(try unit.rank(field))
+    :outside(field, a, b) => not [field.fit(a), field.fit(b)].has(try unit.rank(field))
+    :absent(field) => unit.rank(field) is none
+    :present(field) => unit.rank(field) is not none
+    :opposite(inner) => not (try inner.holds(unit))
+    :both(a, b) => match (a.holds(unit), b.holds(unit)) {
       (some(false), _) | (_, some(false)) => false
       (some(true), some(true)) => true
       else => none
     }
-    :either(a, b) => match (holds(a, unit, shared), holds(b, unit, shared)) {
+    :either(a, b) => match (a.holds(unit), b.holds(unit)) {
       (some(true), _) | (_, some(true)) => true
       (some(false), some(false)) => false
       else => none
@@ -140,12 +202,10 @@ fn holds(rule: Rule, unit: Unit, shared: Bool?) -> Bool? {
   }
 }
 
-fn Unit.rank(self, field: Ranked) -> Rank? {
-  if field == :battery { @battery } else { @installed }
-}
+fn Unit.rank(self, field: Field) -> Rank? { @ranks[Int(field)] }
 
-fn relates(a: Int, relation: Relation, b: Int) -> Bool {
-  [a == b, a != b, a < b, a <= b, a > b, a >= b][Int(relation)]
+fn Field.relates(self, a: Int, relation: Relation, b: Int) -> Bool {
+  [a == b, a != b, a < b, a <= b, a > b, a >= b][@allowed(relation)]
 }
 
 pub fn Unit.is_within(self, share: Share) -> Bool {
@@ -158,10 +218,17 @@ pub fn Unit.is_within(self, share: Share) -> Bool {
 pub fn Plan.picks(self, units: [Unit]) -> List<List<Text>> {
   var left = copy units, picks = List<List<Text>>()
   for (rule, share) in @waves() {
-    taken = left.filter(unit => @holds(rule, unit) == true and unit.is_within(share))
+    taken = left.filter(unit => rule.holds(unit) == true and unit.is_within(share))
     left.retain(unit => not taken.has(unit))
     picks.push(taken.map(unit => unit.id))
   }
 
   picks
+}
+
+test "the fleet has every pair of values and gaps" {
+  field = each(Field.all)
+  pairs =
+    Set.of(fleet().map(unit => (unit.rank(field) else -1, unit.rank(field.partner()) else -1)))
+  expect pairs.size == (field.values.words().count() + 1).pow(2)
 }

@@ -33,14 +33,14 @@ test "the summary's counts are the model's" (plan: Plan) {
   tallies = tally(rollout, devices)
 
   for at, (rule, share) in plan.waves() {
-    matching = units.filter(unit => plan.holds(rule, unit) == true)
+    matching = units.filter(unit => rule.holds(unit) == true)
     within = matching.count(unit => unit.is_within(share))
     expect tallies[at] == Tally {
       taken: picks[at].size,
       taken_earlier: within - picks[at].size,
       beyond_share: matching.size - within,
-      unknown: units.count(unit => plan.holds(rule, unit) is none),
-      unmatched: units.count(unit => plan.holds(rule, unit) == false),
+      unknown: units.count(unit => rule.holds(unit) is none),
+      unmatched: units.count(unit => rule.holds(unit) == false),
     }
   }
 }
