@@ -52,7 +52,7 @@ spec fn test_meaning(test: Test, readings: Readings) -> Truth {
   }
 }
 
-spec fn meaning(condition: Condition, readings: Readings, named: [Truth]) -> Truth {
+pub spec fn meaning(condition: Condition, readings: Readings, named: [Truth]) -> Truth {
   match condition {
     :constant(holds) => known(holds)
     :test(test, _) => test_meaning(test, readings)

@@ -1,6 +1,6 @@
 // A rollout that has passed the type checker, and the rules for which wave takes a device.
 import sha256
-import ./conditions { Condition, Readings, Truth }
+import ./conditions { Condition, Readings, Truth, meaning }
 import ./values { Type }
 
 pub type Hundredths = Decimal(2)
@@ -31,10 +31,26 @@ pub fn bucket(release: Str, id: Str) -> Bucket {
   Hundredths.units(Int(leading) % 10_000)
 }
 
+// A name means what its condition does, given the definitions above it.
+spec fn named_meanings(definitions: [Definition], readings: Readings) -> [Truth] {
+  claim result.size == definitions.size
+
+  last = definitions.last() else return []
+  earlier = named_meanings(definitions[..definitions.size - 1], readings)
+  earlier + [meaning(last.condition, readings, earlier)]
+}
+
 // Evaluates each definition once, however many conditions refer to it.
 pub fn evaluate_definitions(definitions: [Definition], readings: Readings) -> List<Truth> {
+  claim result == named_meanings(definitions, readings)
+
   var named = List<Truth>()
-  for definition in definitions { named.push(definition.condition.evaluate(readings, named)) }
+  for done, definition in definitions {
+    invariant named == named_meanings(definitions[..done], readings)
+
+    named.push(definition.condition.evaluate(readings, named))
+  }
+
   named
 }
 
@@ -51,18 +67,18 @@ pub fn Wave.standing(self, readings: Readings, named: [Truth], place: Bucket) ->
 
 // Returns the position of the wave that takes the device, which is the first that reaches it.
 pub fn Rollout.wave_for(self, device: Device) -> Size? {
-  spec truths = evaluate_definitions(@definitions, device.readings)
+  spec truths = named_meanings(@definitions, device.readings)
 
   // A wave only takes a device for which its condition is true, and at 0% it takes none.
   claim if result is some(taker) {
     taker < @waves.size
-      and @waves[taker].condition.evaluate(device.readings, truths) == :yes
+      and meaning(@waves[taker].condition, device.readings, truths) == :yes
       and @waves[taker].share > 0
   }
 
   // A device that matches a wave, and is within its share, is taken by it or by an earlier one.
   claim every at, wave in @waves {
-    if wave.condition.evaluate(device.readings, truths) == :yes
+    if meaning(wave.condition, device.readings, truths) == :yes
         and (bucket(@release, device.id) < wave.share or wave.share == 100) {
       result is some(taker) and taker <= at
     }
