@@ -73,13 +73,37 @@ pub spec fn meaning(condition: Condition, readings: Readings, named: [Truth]) ->
   }
 }
 
-spec fn asks_what_is_missing(condition: Condition) -> Bool {
+// Says that `fuller` has all of these readings, and may have any value for those that are missing.
+pub spec fn fills_in(readings: Readings, fuller: Readings) -> Bool {
+  fuller.size == readings.size
+    and every at, value in readings { value is none or fuller[at] == value }
+}
+
+// Says whether a condition asks `is missing` of an attribute that `fuller` fills in, and so is
+// meant to tell the two apart. `named_ask` says the same of each definition.
+pub spec fn asks_about_gap(
+  condition: Condition,
+  readings: Readings,
+  fuller: Readings,
+  named_ask: [Bool],
+) -> Bool {
   match condition {
-    :constant(_) | :named(_) => false
-    :test(test, _) => test is :is_missing(_)
-    :negation(inner) => asks_what_is_missing(inner)
-    :all_of(parts) | :any_of(parts) => parts.any(part => asks_what_is_missing(part))
+    :constant(_) => false
+    :test(test, _) => {
+      test is :is_missing(at)
+        and is_absent(:attribute(at), readings)
+        and not is_absent(:attribute(at), fuller)
+    }
+    :named(at) => at < named_ask.size and named_ask[at]
+    :negation(inner) => asks_about_gap(inner, readings, fuller, named_ask)
+    :all_of(parts) | :any_of(parts) => {
+      parts.any(part => asks_about_gap(part, readings, fuller, named_ask))
+    }
   }
+}
+
+pub spec fn keeps_answer(before: Truth, after: Truth) -> Bool {
+  before == :unknown or after == before
 }
 
 // Suppose that a device had reported more, with any values at all. A condition that was true or
@@ -90,23 +114,25 @@ pub proof fn missing_data_never_decides(
   named: [Truth],
   fuller: Readings,
   fuller_named: [Truth],
+  named_ask: [Bool],
 ) {
-  require not asks_what_is_missing(condition)
-  require fuller.size == readings.size and fuller_named.size == named.size
-  require every at, value in readings { value is none or fuller[at] == value }
-  require every at, truth in named { truth == :unknown or fuller_named[at] == truth }
+  require fills_in(readings, fuller)
+  require fuller_named.size == named.size and named_ask.size == named.size
+  require every at, truth in named { named_ask[at] or keeps_answer(truth, fuller_named[at]) }
 
-  claim meaning(condition, readings, named) == :unknown
-    or meaning(condition, fuller, fuller_named) == meaning(condition, readings, named)
+  claim asks_about_gap(condition, readings, fuller, named_ask)
+    or keeps_answer(meaning(condition, readings, named), meaning(condition, fuller, fuller_named))
 
   match condition {
-    :negation(inner) => missing_data_never_decides(inner, readings, named, fuller, fuller_named)
+    :negation(inner) => {
+      missing_data_never_decides(inner, readings, named, fuller, fuller_named, named_ask)
+    }
     :all_of(parts) | :any_of(parts) => {
       prove every part in parts {
-        meaning(part, readings, named) == :unknown
-          or meaning(part, fuller, fuller_named) == meaning(part, readings, named)
+        asks_about_gap(part, readings, fuller, named_ask)
+          or keeps_answer(meaning(part, readings, named), meaning(part, fuller, fuller_named))
       } by {
-        missing_data_never_decides(part, readings, named, fuller, fuller_named)
+        missing_data_never_decides(part, readings, named, fuller, fuller_named, named_ask)
       }
     }
     else => {}

@@ -3,6 +3,8 @@ import sha256
 import ./conditions { Condition, Readings, Truth, meaning }
 import ./values { Type }
 
+part gaps
+
 pub type Hundredths = Decimal(2)
 pub type Percent = Hundredths where 0 <= it <= 100
 
