@@ -11,11 +11,15 @@ import ./values { Type, Value }
 pub data Rejected { mistakes: List<Mistake> }
 
 pub fn compile(source: Str) -> Rollout {
+  claim if succeeds { rollouts.is_well_typed(result) }
+
   program = syntax.parse(source) catch mistake { fail Rejected { mistakes: [mistake] } }
   :string(release) = program.release.kind else panic("the parser only accepts a string here")
 
   var checker = Checker {}
   for statement in program.statements {
+    invariant checker.is_sound()
+
     checker.statement(statement) catch mistake { checker.mistakes.push(mistake) }
   }
 
@@ -43,7 +47,28 @@ type Checker {
   mistakes: List<Mistake> = [],
 }
 
+// Says that every name stands for something that's there.
+spec fn Checker.has_bound_names(self) -> Bool {
+  every _, binding in @bindings {
+    match binding {
+      :attribute(at) => at < @attributes.size
+      :definition(at) => at < @definitions.size
+    }
+  }
+}
+
+spec fn Checker.is_sound(self) -> Bool {
+  @has_bound_names() and rollouts.parts_are_typed(@attributes, @definitions, @waves)
+}
+
+spec fn Checker.only_adds_mistakes(self, before: Checker) -> Bool {
+  identical(self, Checker { ..before, mistakes: @mistakes })
+}
+
 fn Checker.statement(edit self, statement: Statement) {
+  proved require @is_sound()
+  claim @is_sound()
+
   match statement {
     :attribute(name, declared) => {
       kind = @declared_type(declared)
@@ -115,6 +140,10 @@ fn require_reportable(token: Token, text: Str) {
 
 // After a mistake this returns a stand-in, so that the rest of the file is checked too.
 fn Checker.condition(edit self, expression: Expression) -> Condition {
+  proved require @has_bound_names()
+  claim @only_adds_mistakes(old self)
+  claim rollouts.is_typed(result, @attributes, @definitions.size)
+
   @resolve(expression) catch mistake {
     @mistakes.push(mistake)
     :constant(false)
@@ -122,6 +151,10 @@ fn Checker.condition(edit self, expression: Expression) -> Condition {
 }
 
 fn Checker.resolve(edit self, expression: Expression) -> Condition fails Mistake {
+  proved require @has_bound_names()
+  claim @only_adds_mistakes(old self)
+  claim if succeeds { rollouts.is_typed(result, @attributes, @definitions.size) }
+
   match expression {
     :alone(token) => @alone(token)
     :compare(left, comparison, right) => {
@@ -158,6 +191,9 @@ fn Checker.alone(self, token: Token) -> Condition {
 }
 
 fn Checker.compare(self, left: Token, comparison: Comparison, right: Token) -> Test {
+  proved require @has_bound_names()
+  claim if succeeds { rollouts.is_typed_test(result, @attributes) }
+
   if left.kind != :name and right.kind != :name {
     fail mistake_at(left, "one side of a comparison has to be an attribute")
   }
@@ -187,6 +223,10 @@ fn Checker.operand(self, token: Token, subject: Attribute) -> Operand {
 }
 
 fn Checker.is_among(edit self, subject: Token, items: [Token]) -> Test {
+  proved require @has_bound_names()
+  claim @only_adds_mistakes(old self)
+  claim if succeeds { rollouts.is_typed_test(result, @attributes) }
+
   at = @attribute(subject)
 
   var choices = Set<Value>()
@@ -199,6 +239,8 @@ fn Checker.is_among(edit self, subject: Token, items: [Token]) -> Test {
 
 // Reads a literal as a value of the attribute's type, so 2.10 may be a number or a version.
 fn literal(token: Token, subject: Attribute) -> Value {
+  claim if succeeds { values.has_type(result, subject.kind) }
+
   if token.kind == :name { fail mistake_at(token, "a list holds values, and not names") }
 
   value = match (token.kind, subject.kind) {

@@ -1,9 +1,9 @@
 // A rollout that has passed the type checker, and the rules for which wave takes a device.
 import sha256
-import ./conditions { Condition, Readings, Truth, meaning }
-import ./values { Type }
+import ./conditions { Comparison, Condition, Readings, Test, Truth, meaning }
+import ./values { Type, has_type }
 
-part gaps
+part gaps, typing
 
 pub type Hundredths = Decimal(2)
 pub type Percent = Hundredths where 0 <= it <= 100

@@ -5,8 +5,19 @@ pub type Number = Decimal(6)
 pub type Type = text | number | boolean | version | one_of(List<Text>)
 pub type Value = text(Text) | number(Number) | boolean(Bool) | version(Version)
 
+pub spec fn has_type(value: Value, kind: Type) -> Bool {
+  match value {
+    :text(text) => kind is :text or (kind is :one_of(choices) and choices.has(text))
+    :number(_) => kind is :number
+    :boolean(_) => kind is :boolean
+    :version(_) => kind is :version
+  }
+}
+
 // Returns none if `text` doesn't spell a value of this type.
 pub fn Type.parse(self, text: Str) -> Value? {
+  claim if result is some(value) { has_type(value, self) }
+
   match self {
     :text => :text(text)
     :number => :number(try Number.read(text))

@@ -1,0 +1,93 @@
+// The language's typing rules, for claims. They share no code with the checker that they judge.
+part of rollouts
+
+spec fn hold_the_same_values(a: Type, b: Type) -> Bool {
+  match a {
+    :text | :one_of(_) => b is :text | :one_of(_)
+    :number => b is :number
+    :boolean => b is :boolean
+    :version => b is :version
+  }
+}
+
+spec fn can_compare(kind: Type, comparison: Comparison) -> Bool {
+  comparison is :equal | :not_equal or kind is :number | :version
+}
+
+pub spec fn is_typed_test(test: Test, attributes: [Attribute]) -> Bool {
+  match test {
+    :compare(:attribute(a), comparison, :attribute(b)) => {
+      a < attributes.size
+        and b < attributes.size
+        and hold_the_same_values(attributes[a].kind, attributes[b].kind)
+        and can_compare(attributes[a].kind, comparison)
+    }
+    :compare(:attribute(at), comparison, :literal(value))
+        | :compare(:literal(value), comparison, :attribute(at)) => {
+      at < attributes.size
+        and has_type(value, attributes[at].kind)
+        and can_compare(attributes[at].kind, comparison)
+    }
+    :compare(:literal(_), _, :literal(_)) => false
+    :is_among(at, choices) => {
+      at < attributes.size and every choice in choices { has_type(choice, attributes[at].kind) }
+    }
+    :is_missing(at) => at < attributes.size
+  }
+}
+
+// The condition may name the first `defined` definitions.
+pub spec fn is_typed(condition: Condition, attributes: [Attribute], defined: Int) -> Bool {
+  match condition {
+    :constant(_) => true
+    :test(test, _) => is_typed_test(test, attributes)
+    :named(at) => at < defined
+    :negation(inner) => is_typed(inner, attributes, defined)
+    :all_of(parts) | :any_of(parts) => parts.all(part => is_typed(part, attributes, defined))
+  }
+}
+
+pub spec fn parts_are_typed(
+  attributes: [Attribute],
+  definitions: [Definition],
+  waves: [Wave],
+) -> Bool {
+  (every at, definition in definitions { is_typed(definition.condition, attributes, at) })
+    and every wave in waves { is_typed(wave.condition, attributes, definitions.size) }
+}
+
+pub spec fn is_well_typed(rollout: Rollout) -> Bool {
+  parts_are_typed(rollout.attributes, rollout.definitions, rollout.waves)
+}
+
+// A later declaration can't spoil a condition.
+pub proof fn stays_typed(
+  condition: Condition,
+  attributes: [Attribute],
+  defined: Int,
+  more_attributes: [Attribute],
+  more_defined: Int,
+) {
+  about is_typed(condition, attributes, defined), is_typed(condition, more_attributes, more_defined)
+  claim if is_typed(condition, attributes, defined)
+      and attributes.is_prefix_of(more_attributes)
+      and defined <= more_defined {
+    is_typed(condition, more_attributes, more_defined)
+  }
+
+  match condition {
+    :negation(inner) => stays_typed(inner, attributes, defined, more_attributes, more_defined)
+    :all_of(parts) | :any_of(parts) => {
+      prove every part in parts {
+        if is_typed(part, attributes, defined)
+            and attributes.is_prefix_of(more_attributes)
+            and defined <= more_defined {
+          is_typed(part, more_attributes, more_defined)
+        }
+      } by {
+        stays_typed(part, attributes, defined, more_attributes, more_defined)
+      }
+    }
+    else => {}
+  }
+}
