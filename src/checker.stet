@@ -7,18 +7,27 @@ import ./syntax { Declared, Expression, Statement }
 import ./tokens { Token }
 import ./values { Type, Value }
 
+part translation
+
 // Holds the first mistake in the syntax, or else every mistake in the names and types.
 pub data Rejected { mistakes: List<Mistake> }
 
 pub fn compile(source: Str) -> Rollout {
   claim if succeeds { rollouts.is_well_typed(result) }
 
+  // The rollout is the whole file as it's written, so no mistake was skipped or replaced.
+  claim if succeeds and syntax.parse(source) returns parsed {
+    parsed.release.kind is :string(name)
+      and result.release == name
+      and translates_file(parsed.statements, result.attributes, result.definitions, result.waves)
+  }
+
   program = syntax.parse(source) catch mistake { fail Rejected { mistakes: [mistake] } }
   :string(release) = program.release.kind else panic("the parser only accepts a string here")
 
   var checker = Checker {}
-  for statement in program.statements {
-    invariant checker.is_sound()
+  for done, statement in program.statements {
+    invariant checker.is_sound() and checker.has_read(program.statements[..done])
 
     checker.statement(statement) catch mistake { checker.mistakes.push(mistake) }
   }
@@ -47,27 +56,39 @@ type Checker {
   mistakes: List<Mistake> = [],
 }
 
-// Says that every name stands for something that's there.
+// Says that every name stands for something that has that name.
 spec fn Checker.has_bound_names(self) -> Bool {
-  every _, binding in @bindings {
+  every name, binding in @bindings {
     match binding {
-      :attribute(at) => at < @attributes.size
-      :definition(at) => at < @definitions.size
+      :attribute(at) => at < @attributes.size and @attributes[at].name == name
+      :definition(at) => at < @definitions.size and @definitions[at].name == name
     }
   }
 }
 
 spec fn Checker.is_sound(self) -> Bool {
-  @has_bound_names() and rollouts.parts_are_typed(@attributes, @definitions, @waves)
+  @has_bound_names()
+    and @attributes.all(attribute => @bindings.has(attribute.name))
+    and @definitions.all(definition => @bindings.has(definition.name))
+    and @waves.all(wave => @wave_names.has(wave.name))
+    and rollouts.parts_are_typed(@attributes, @definitions, @waves)
+}
+
+spec fn Checker.has_read(self, statements: [Statement]) -> Bool {
+  not @mistakes.is_empty() or translates_file(statements, @attributes, @definitions, @waves)
 }
 
 spec fn Checker.only_adds_mistakes(self, before: Checker) -> Bool {
   identical(self, Checker { ..before, mistakes: @mistakes })
+    and @mistakes.size >= before.mistakes.size
 }
 
 fn Checker.statement(edit self, statement: Statement) {
   proved require @is_sound()
   claim @is_sound()
+  claim every above: List<Statement> {
+    if succeeds and (old self).has_read(above) { @has_read(above + [statement]) }
+  }
 
   match statement {
     :attribute(name, declared) => {
@@ -107,6 +128,9 @@ fn Checker.bind(edit self, name: Token, binding: Binding) {
 }
 
 fn Checker.declared_type(edit self, declared: Declared) -> Type {
+  claim @only_adds_mistakes(old self)
+  claim if @mistakes.is_empty() { translates_type(declared, result) }
+
   match declared {
     :plain(kind) => kind
     :one_of(items) => {
@@ -143,6 +167,7 @@ fn Checker.condition(edit self, expression: Expression) -> Condition {
   proved require @has_bound_names()
   claim @only_adds_mistakes(old self)
   claim rollouts.is_typed(result, @attributes, @definitions.size)
+  claim if @mistakes.is_empty() { translates(expression, result, @attributes, @definitions) }
 
   @resolve(expression) catch mistake {
     @mistakes.push(mistake)
@@ -154,6 +179,9 @@ fn Checker.resolve(edit self, expression: Expression) -> Condition fails Mistake
   proved require @has_bound_names()
   claim @only_adds_mistakes(old self)
   claim if succeeds { rollouts.is_typed(result, @attributes, @definitions.size) }
+  claim if succeeds and @mistakes.is_empty() {
+    translates(expression, result, @attributes, @definitions)
+  }
 
   match expression {
     :alone(token) => @alone(token)
@@ -193,6 +221,9 @@ fn Checker.alone(self, token: Token) -> Condition {
 fn Checker.compare(self, left: Token, comparison: Comparison, right: Token) -> Test {
   proved require @has_bound_names()
   claim if succeeds { rollouts.is_typed_test(result, @attributes) }
+  claim if succeeds {
+    translates_comparison(left, comparison, right, result, @attributes)
+  }
 
   if left.kind != :name and right.kind != :name {
     fail mistake_at(left, "one side of a comparison has to be an attribute")
@@ -226,6 +257,9 @@ fn Checker.is_among(edit self, subject: Token, items: [Token]) -> Test {
   proved require @has_bound_names()
   claim @only_adds_mistakes(old self)
   claim if succeeds { rollouts.is_typed_test(result, @attributes) }
+  claim if succeeds and @mistakes.is_empty() {
+    translates_list(subject, items, result, @attributes)
+  }
 
   at = @attribute(subject)
 
@@ -239,7 +273,9 @@ fn Checker.is_among(edit self, subject: Token, items: [Token]) -> Test {
 
 // Reads a literal as a value of the attribute's type, so 2.10 may be a number or a version.
 fn literal(token: Token, subject: Attribute) -> Value {
-  claim if succeeds { values.has_type(result, subject.kind) }
+  claim if succeeds {
+    values.has_type(result, subject.kind) and spells(token, result)
+  }
 
   if token.kind == :name { fail mistake_at(token, "a list holds values, and not names") }
 
