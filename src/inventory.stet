@@ -14,6 +14,8 @@ pub fn Flaw.render(self, file: Str) -> Text {
 
 // Fails with Unusable if anything is wrong, since a skipped row would hide a broken export.
 pub fn read(text: Str, attributes: [Attribute]) -> List<Device> {
+  claim if succeeds { rollouts.have_distinct_ids(result) }
+
   var loader = Loader {}
   loader.read_rows(text, attributes) catch e {
     loader.flaws.push(Flaw { line: e.line, message: "{e.kind.message()}" })
@@ -28,6 +30,8 @@ type Loader {
   line_by_id: Map<Text, Size> = Map(),
   flaws: List<Flaw> = [],
 }
+  claim rollouts.have_distinct_ids(@devices)
+  claim every device in @devices { @line_by_id.has(device.id) }
 
 fn Loader.read_rows(edit self, text: Str, attributes: [Attribute]) {
   var reader = csv.named_reader(text, ',')

@@ -5,6 +5,8 @@ import ./rollouts { Device, Rollout }
 
 // Lists each selected device beside its wave, as CSV.
 pub fn selection(rollout: Rollout, devices: [Device]) -> Text {
+  proved require rollouts.have_distinct_ids(devices)
+
   var out = csv.Writer.for_programs(',', line_ending: :lf)
   out.write_row(["wave", "id"])
   for at, ids in rollout.select(devices) {
@@ -16,6 +18,8 @@ pub fn selection(rollout: Rollout, devices: [Device]) -> Text {
 
 // Lists one wave's ids, a line for each, for piping to whatever sends the update.
 pub fn wave_members(rollout: Rollout, devices: [Device], wave: Size) -> Text {
+  proved require rollouts.have_distinct_ids(devices)
+
   var out = ""
   for id in rollout.select(devices)[wave] { out.add("{id}\n") }
   out

@@ -122,9 +122,28 @@ pub proof fn raising_only_adds(before: Rollout, after: Rollout, raised: Size, de
   }
 }
 
+pub spec fn have_distinct_ids(devices: [Device]) -> Bool {
+  every later in 0..devices.size {
+    every earlier in 0..later { devices[earlier].id != devices[later].id }
+  }
+}
+
 // Returns the ids that each wave takes. They're sorted, so the inventory's order doesn't show.
 pub fn Rollout.select(self, devices: [Device]) -> List<List<Text>> {
+  proved require have_distinct_ids(devices)
   claim result.size == @waves.size
+  claim every ids in result { ids.is_sorted() }
+
+  // No device is updated twice, whether by one wave or by two.
+  claim every ids in result {
+    every id in ids { ids.count_of(id) == 1 }
+  }
+
+  claim every later, ids in result {
+    every earlier in 0..later {
+      every id in ids { not result[earlier].has(id) }
+    }
+  }
 
   // Whether a device is listed depends on that device alone, and not on the others.
   claim every at, ids in result {
@@ -139,6 +158,10 @@ pub fn Rollout.select(self, devices: [Device]) -> List<List<Text>> {
       every id: Text {
         ids.has(id) == any seen in devices[..done] { seen.id == id and @wave_for(seen) == at }
       }
+    }
+
+    invariant every ids in selected {
+      every id in ids { ids.count_of(id) == 1 }
     }
 
     if @wave_for(device) is some(taker) { selected[taker].push(device.id) }
