@@ -14,7 +14,9 @@ pub fn Flaw.render(self, file: Str) -> Text {
 
 // Fails with Unusable if anything is wrong, since a skipped row would hide a broken export.
 pub fn read(text: Str, attributes: [Attribute]) -> List<Device> {
-  claim if succeeds { rollouts.have_distinct_ids(result) }
+  claim if succeeds {
+    rollouts.have_distinct_ids(result) and rollouts.all_fit(result, attributes)
+  }
 
   var loader = Loader {}
   loader.read_rows(text, attributes) catch e {
@@ -34,6 +36,9 @@ type Loader {
   claim every device in @devices { @line_by_id.has(device.id) }
 
 fn Loader.read_rows(edit self, text: Str, attributes: [Attribute]) {
+  proved require @devices.is_empty()
+  claim rollouts.all_fit(@devices, attributes)
+
   var reader = csv.named_reader(text, ',')
   reader.rename_columns(name => unicode.trim(name))
 
@@ -50,6 +55,8 @@ fn Loader.read_rows(edit self, text: Str, attributes: [Attribute]) {
   if not @flaws.is_empty() { return }
 
   while reader.next() {
+    invariant rollouts.all_fit(@devices, attributes)
+
     cells = columns.map(column => unicode.trim(reader.row[column]))
     @add_device(reader.line, cells, attributes) catch flaw { @flaws.push(flaw) }
   }
@@ -74,6 +81,16 @@ fn Loader.add_device(edit self, line: Size, cells: [Str], attributes: [Attribute
 }
 
 fn read_cells(line: Size, cells: [Str], attributes: [Attribute]) -> Readings {
+  claim if succeeds { rollouts.fits(result, attributes) }
+
+  // An empty cell is missing, and any other is its own value, so none is ever given a default.
+  claim if succeeds {
+    every at, reading in result {
+      (reading is none) == cells[at].is_empty()
+        and (reading is none or reading == attributes[at].kind.parse(cells[at]))
+    }
+  }
+
   var readings: Readings = List.filled(attributes.size, none)
   for at, Attribute { name, kind } in attributes {
     cell = cells[at]

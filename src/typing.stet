@@ -60,6 +60,17 @@ pub spec fn is_well_typed(rollout: Rollout) -> Bool {
   parts_are_typed(rollout.attributes, rollout.definitions, rollout.waves)
 }
 
+// Says that there's a reading for each attribute, which is missing or has the attribute's type.
+pub spec fn fits(readings: Readings, attributes: [Attribute]) -> Bool {
+  readings.size == attributes.size and every at, reading in readings {
+    if reading is some(value) { has_type(value, attributes[at].kind) }
+  }
+}
+
+pub spec fn all_fit(devices: [Device], attributes: [Attribute]) -> Bool {
+  every device in devices { fits(device.readings, attributes) }
+}
+
 // A later declaration can't spoil a condition.
 pub proof fn stays_typed(
   condition: Condition,
