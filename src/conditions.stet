@@ -49,6 +49,8 @@ table negate(truth: Truth) -> Truth {
 }
 
 fn Comparison.holds(self, left: Value, right: Value) -> Bool {
+  proved require are_comparable(left, self, right)
+
   match self {
     :equal => left == right
     :not_equal => left != right
@@ -67,6 +69,8 @@ fn Operand.value(self, readings: Readings) -> read Value? {
 }
 
 fn Test.evaluate(self, readings: Readings) -> Truth {
+  proved require can_evaluate_test(self, readings)
+  claim never panics
   claim result == test_meaning(self, readings)
 
   match self {
@@ -85,6 +89,8 @@ fn Test.evaluate(self, readings: Readings) -> Truth {
 
 // `named` has the device's result for each definition that this condition may refer to.
 pub fn Condition.evaluate(self, readings: Readings, named: [Truth]) -> Truth {
+  proved require can_evaluate(self, readings, named.size)
+  claim never panics except ["deep recursion"]
   claim result == meaning(self, readings, named)
 
   // A comparison is unknown just when it reads a missing attribute.
@@ -108,6 +114,7 @@ pub fn Condition.evaluate(self, readings: Readings, named: [Truth]) -> Truth {
 // One part that's `decisive` settles an `and` or an `or`, even if other parts are unknown.
 fn combine(parts: [Condition], decisive: Truth, readings: Readings, named: [Truth]) -> Truth {
   require decisive != :unknown
+  proved require parts.all(part => can_evaluate(part, readings, named.size))
   claim result
     == if parts.any(part => meaning(part, readings, named) == decisive) {
       decisive

@@ -8,6 +8,8 @@ import ./rollouts { Bucket, Device, Rollout, Standing }
 const max_wording_columns = 80
 
 pub fn explain(rollout: Rollout, device: Device) -> Text {
+  proved require rollouts.applies_to(rollout, device)
+
   named = rollouts.evaluate_definitions(rollout.definitions, device.readings)
   place = rollouts.bucket(rollout.release, device.id)
   taker = rollout.wave_for(device)
@@ -22,7 +24,10 @@ pub fn explain(rollout: Rollout, device: Device) -> Text {
   )
   page.add_line("Its bucket for {rollout.release} is {place}.")
 
-  for definition in rollout.definitions {
+  for at, definition in rollout.definitions {
+    proof rollouts.stays_typed(
+      definition.condition, rollout.attributes, at, rollout.attributes, named.size,
+    )
     page.add_section("let {definition.name}", definition.condition)
   }
 
@@ -55,6 +60,8 @@ type Page { rollout: read Rollout, readings: read Readings, named: [Truth], text
 fn Page.add_line(edit self, line: Str) { @text.add("{printf.replace_control_chars(line)}\n") }
 
 fn Page.add_section(edit self, heading: Str, condition: Condition) {
+  proved require conditions.can_evaluate(condition, @readings, @named.size)
+
   @add_line("")
   @add_line(heading)
   @add_tree(condition, 0)
@@ -62,6 +69,9 @@ fn Page.add_section(edit self, heading: Str, condition: Condition) {
 
 // Shows every part of a condition beside its result, even a part that didn't decide anything.
 fn Page.add_tree(edit self, condition: Condition, depth: Size) {
+  proved require conditions.can_evaluate(condition, @readings, @named.size)
+  claim identical(@readings, old @readings) and @named == old @named
+
   truth = condition.evaluate(@readings, @named)
   @add_line("  {truth.text.pad_end(7)}  {"  ".repeat(depth)}{@label(condition)}")
 

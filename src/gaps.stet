@@ -42,6 +42,7 @@ pub proof fn picked_whatever_was_missing(
   fuller: Device,
   taker: Size,
 ) {
+  require applies_to(rollout, device) and applies_to(rollout, fuller)
   require fuller.id == device.id and conditions.fills_in(device.readings, fuller.readings)
   require rollout.wave_for(device) returns _ and rollout.wave_for(fuller) returns _
   require rollout.wave_for(device) == taker

@@ -73,6 +73,48 @@ pub spec fn meaning(condition: Condition, readings: Readings, named: [Truth]) ->
   }
 }
 
+// Says whether the comparison makes sense for these two values. Any other would pick devices by
+// accident, since `!=` is true of values that have different types.
+spec fn are_comparable(left: Value, comparison: Comparison, right: Value) -> Bool {
+  match (left, right) {
+    (:number(_), :number(_)) | (:version(_), :version(_)) => true
+    (:text(_), :text(_)) | (:boolean(_), :boolean(_)) => comparison is :equal | :not_equal
+    else => false
+  }
+}
+
+spec fn is_there(operand: Operand, readings: Readings) -> Bool {
+  if operand is :attribute(at) { at < readings.size } else { true }
+}
+
+spec fn can_evaluate_test(test: Test, readings: Readings) -> Bool {
+  match test {
+    :compare(left, comparison, right) => {
+      if not is_there(left, readings) or not is_there(right, readings) { return false }
+      a = reading(left, readings) else return true
+      b = reading(right, readings) else return true
+      are_comparable(a, comparison, b)
+    }
+    :is_among(at, choices) => {
+      if at >= readings.size { return false }
+      value = readings[at] else return true
+      every choice in choices { are_comparable(value, :equal, choice) }
+    }
+    :is_missing(at) => at < readings.size
+  }
+}
+
+// Says that all that the condition refers to is there, and that it never compares two types.
+pub spec fn can_evaluate(condition: Condition, readings: Readings, defined: Int) -> Bool {
+  match condition {
+    :constant(_) => true
+    :test(test, _) => can_evaluate_test(test, readings)
+    :named(at) => at < defined
+    :negation(inner) => can_evaluate(inner, readings, defined)
+    :all_of(parts) | :any_of(parts) => parts.all(part => can_evaluate(part, readings, defined))
+  }
+}
+
 // Says that `fuller` has all of these readings, and may have any value for those that are missing.
 pub spec fn fills_in(readings: Readings, fuller: Readings) -> Bool {
   fuller.size == readings.size

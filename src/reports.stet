@@ -5,7 +5,7 @@ import ./rollouts { Device, Rollout }
 
 // Lists each selected device beside its wave, as CSV.
 pub fn selection(rollout: Rollout, devices: [Device]) -> Text {
-  proved require rollouts.have_distinct_ids(devices)
+  proved require rollouts.applies_to_all(rollout, devices)
 
   var out = csv.Writer.for_programs(',', line_ending: :lf)
   out.write_row(["wave", "id"])
@@ -18,7 +18,7 @@ pub fn selection(rollout: Rollout, devices: [Device]) -> Text {
 
 // Lists one wave's ids, a line for each, for piping to whatever sends the update.
 pub fn wave_members(rollout: Rollout, devices: [Device], wave: Size) -> Text {
-  proved require rollouts.have_distinct_ids(devices)
+  proved require rollouts.applies_to_all(rollout, devices)
 
   var out = ""
   for id in rollout.select(devices)[wave] { out.add("{id}\n") }
@@ -35,6 +35,8 @@ type Tally {
 }
 
 fn tally(rollout: Rollout, devices: [Device]) -> List<Tally> {
+  proved require rollouts.applies_to_all(rollout, devices)
+
   var tallies = List.filled(rollout.waves.size, Tally {})
   for device in devices {
     named = rollouts.evaluate_definitions(rollout.definitions, device.readings)
@@ -57,6 +59,8 @@ fn tally(rollout: Rollout, devices: [Device]) -> List<Tally> {
 
 // Shows how many devices each wave takes, and why it leaves the others.
 pub fn summary(rollout: Rollout, devices: [Device]) -> Text {
+  proved require rollouts.applies_to_all(rollout, devices)
+
   tallies = tally(rollout, devices)
 
   var rows: List<List<Text>> = [

@@ -1,6 +1,6 @@
 // A rollout that has passed the type checker, and the rules for which wave takes a device.
 import sha256
-import ./conditions { Comparison, Condition, Readings, Test, Truth, meaning }
+import ./conditions { Comparison, Condition, Readings, Test, Truth, can_evaluate, meaning }
 import ./values { Type, has_type }
 
 part gaps, typing
@@ -44,6 +44,10 @@ spec fn named_meanings(definitions: [Definition], readings: Readings) -> [Truth]
 
 // Evaluates each definition once, however many conditions refer to it.
 pub fn evaluate_definitions(definitions: [Definition], readings: Readings) -> List<Truth> {
+  proved require every at, definition in definitions {
+    can_evaluate(definition.condition, readings, at)
+  }
+
   claim result == named_meanings(definitions, readings)
 
   var named = List<Truth>()
@@ -60,6 +64,8 @@ pub fn evaluate_definitions(definitions: [Definition], readings: Readings) -> Li
 pub type Standing = unmatched | unknown | beyond_share | within_share
 
 pub fn Wave.standing(self, readings: Readings, named: [Truth], place: Bucket) -> Standing {
+  proved require can_evaluate(@condition, readings, named.size)
+
   match @condition.evaluate(readings, named) {
     :no => :unmatched
     :unknown => :unknown
@@ -69,6 +75,7 @@ pub fn Wave.standing(self, readings: Readings, named: [Truth], place: Bucket) ->
 
 // Returns the position of the wave that takes the device, which is the first that reaches it.
 pub fn Rollout.wave_for(self, device: Device) -> Size? {
+  proved require applies_to(self, device)
   spec truths = named_meanings(@definitions, device.readings)
 
   // A wave only takes a device for which its condition is true, and at 0% it takes none.
@@ -107,7 +114,7 @@ spec fn raises(before: Rollout, after: Rollout, raised: Size) -> Bool {
 }
 
 pub proof fn raising_only_adds(before: Rollout, after: Rollout, raised: Size, device: Device) {
-  require raises(before, after, raised)
+  require applies_to(before, device) and raises(before, after, raised)
   require before.wave_for(device) returns _ and after.wave_for(device) returns _
 
   // The raised wave keeps its devices.
@@ -130,7 +137,7 @@ pub spec fn have_distinct_ids(devices: [Device]) -> Bool {
 
 // Returns the ids that each wave takes. They're sorted, so the inventory's order doesn't show.
 pub fn Rollout.select(self, devices: [Device]) -> List<List<Text>> {
-  proved require have_distinct_ids(devices)
+  proved require applies_to_all(self, devices)
   claim result.size == @waves.size
   claim every ids in result { ids.is_sorted() }
 

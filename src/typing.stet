@@ -71,6 +71,16 @@ pub spec fn all_fit(devices: [Device], attributes: [Attribute]) -> Bool {
   every device in devices { fits(device.readings, attributes) }
 }
 
+// Says that the rollout can be run on this device.
+pub spec fn applies_to(rollout: Rollout, device: Device) -> Bool {
+  is_well_typed(rollout) and fits(device.readings, rollout.attributes)
+}
+
+// Says that the rollout can be run on this inventory.
+pub spec fn applies_to_all(rollout: Rollout, devices: [Device]) -> Bool {
+  is_well_typed(rollout) and all_fit(devices, rollout.attributes) and have_distinct_ids(devices)
+}
+
 // A later declaration can't spoil a condition.
 pub proof fn stays_typed(
   condition: Condition,
@@ -97,6 +107,33 @@ pub proof fn stays_typed(
         }
       } by {
         stays_typed(part, attributes, defined, more_attributes, more_defined)
+      }
+    }
+    else => {}
+  }
+}
+
+// A well-typed condition never meets a value of the wrong type.
+pub proof fn typed_can_be_evaluated(
+  condition: Condition,
+  attributes: [Attribute],
+  defined: Int,
+  readings: Readings,
+) {
+  about is_typed(condition, attributes, defined), fits(readings, attributes)
+  claim if is_typed(condition, attributes, defined) and fits(readings, attributes) {
+    can_evaluate(condition, readings, defined)
+  }
+
+  match condition {
+    :negation(inner) => typed_can_be_evaluated(inner, attributes, defined, readings)
+    :all_of(parts) | :any_of(parts) => {
+      prove every part in parts {
+        if is_typed(part, attributes, defined) and fits(readings, attributes) {
+          can_evaluate(part, readings, defined)
+        }
+      } by {
+        typed_can_be_evaluated(part, attributes, defined, readings)
       }
     }
     else => {}
