@@ -2,7 +2,7 @@
 import printf
 import unicode
 import ./conditions { Condition, Readings, Test, Truth }
-import ./rollouts { Bucket, Device, Rollout, Standing }
+import ./rollouts { Device, Rollout }
 
 // A test against a list of thousands of ids would bury the rest of the explanation.
 const max_wording_columns = 80
@@ -31,28 +31,21 @@ pub fn explain(rollout: Rollout, device: Device) -> Text {
     page.add_section("let {definition.name}", definition.condition)
   }
 
-  for at, wave in rollout.waves {
-    standing = wave.standing(device.readings, named, place)
+  for at, outcome in rollout.outcomes(device) {
+    wave = rollout.waves[at]
     share = wave.share.text().without_trailing_zeros()
-    verdict = if standing == :within_share and taker is some(first) and first != at {
-      "not taken, as wave {rollout.waves[first].name} took it first"
-    } else {
-      describe(standing, place, share)
+    verdict = match outcome {
+      :taken => "taken, as the condition is true and bucket {place} is below {share}"
+      :taken_earlier(by) => "not taken, as wave {rollout.waves[by].name} took it first"
+      :beyond_share => "not taken, as bucket {place} is not below {share}"
+      :unknown => "not taken, as the condition is unknown"
+      :unmatched => "not taken, as the condition is false"
     }
 
     page.add_section("wave {wave.name} ({share}%): {verdict}", wave.condition)
   }
 
   page.text
-}
-
-fn describe(standing: Standing, place: Bucket, share: Str) -> Text {
-  match standing {
-    :unmatched => "not taken, as the condition is false"
-    :unknown => "not taken, as the condition is unknown"
-    :beyond_share => "not taken, as bucket {place} is not below {share}"
-    :within_share => "taken, as the condition is true and bucket {place} is below {share}"
-  }
 }
 
 type Page { rollout: read Rollout, readings: read Readings, named: [Truth], text: Text = "" }

@@ -34,19 +34,39 @@ type Tally {
   unmatched: Int = 0,
 }
 
+spec fn Tally.total(self) -> Int {
+  @taken + @taken_earlier + @beyond_share + @unknown + @unmatched
+}
+
 fn tally(rollout: Rollout, devices: [Device]) -> List<Tally> {
   proved require rollouts.applies_to_all(rollout, devices)
+  claim result.size == rollout.waves.size
+
+  // A wave's count is the length of its list.
+  claim every at, counts in result { counts.taken == rollout.select(devices)[at].size }
+
+  // Each wave accounts for every device.
+  claim every counts in result { counts.total() == devices.size }
 
   var tallies = List.filled(rollout.waves.size, Tally {})
-  for device in devices {
-    named = rollouts.evaluate_definitions(rollout.definitions, device.readings)
-    place = rollouts.bucket(rollout.release, device.id)
-    taker = rollout.wave_for(device)
-    for at, wave in rollout.waves {
+  for done, device in devices {
+    invariant every at, counts in tallies {
+      counts.total() == done
+        and counts.taken == devices[..done].count(seen => rollout.wave_for(seen) == at)
+    }
+
+    spec before = tallies
+    outcomes = rollout.outcomes(device)
+    for at, outcome in outcomes {
+      invariant every wave, counts in tallies {
+        counts.total() == before[wave].total() + Int(wave < at)
+          and counts.taken == before[wave].taken + Int(wave < at and outcomes[wave] is :taken)
+      }
+
       edit counts = tallies[at]
-      match wave.standing(device.readings, named, place) {
-        :within_share if taker == at => counts.taken += 1
-        :within_share => counts.taken_earlier += 1
+      match outcome {
+        :taken => counts.taken += 1
+        :taken_earlier(_) => counts.taken_earlier += 1
         :beyond_share => counts.beyond_share += 1
         :unknown => counts.unknown += 1
         :unmatched => counts.unmatched += 1

@@ -61,9 +61,9 @@ pub fn evaluate_definitions(definitions: [Definition], readings: Readings) -> Li
 }
 
 // How a device stands with one wave, leaving aside the other waves.
-pub type Standing = unmatched | unknown | beyond_share | within_share
+type Standing = unmatched | unknown | beyond_share | within_share
 
-pub fn Wave.standing(self, readings: Readings, named: [Truth], place: Bucket) -> Standing {
+fn Wave.standing(self, readings: Readings, named: [Truth], place: Bucket) -> Standing {
   proved require can_evaluate(@condition, readings, named.size)
 
   match @condition.evaluate(readings, named) {
@@ -99,6 +99,46 @@ pub fn Rollout.wave_for(self, device: Device) -> Size? {
   named = evaluate_definitions(@definitions, device.readings)
   place = bucket(@release, device.id)
   @waves.find_where(wave => wave.standing(device.readings, named, place) == :within_share)
+}
+
+// What a wave does with a device, and why.
+pub type Outcome = taken | taken_earlier(by: Size) | beyond_share | unknown | unmatched
+
+// Returns the device's outcome in each wave, for the summary and the explanation.
+pub fn Rollout.outcomes(self, device: Device) -> List<Outcome> {
+  proved require applies_to(self, device)
+  spec truths = named_meanings(@definitions, device.readings)
+  claim result.size == @waves.size
+
+  // A device is said to be taken just where it's listed.
+  claim every at, outcome in result { (outcome is :taken) == (@wave_for(device) == at) }
+
+  // Each reason that's given is true.
+  claim every at, outcome in result {
+    truth = meaning(@waves[at].condition, device.readings, truths)
+    is_within = bucket(@release, device.id) < @waves[at].share
+    match outcome {
+      :taken => truth == :yes and is_within
+      :taken_earlier(by) => truth == :yes and is_within and by < at and @wave_for(device) == by
+      :beyond_share => truth == :yes and not is_within
+      :unknown => truth == :unknown
+      :unmatched => truth == :no
+    }
+  }
+
+  named = evaluate_definitions(@definitions, device.readings)
+  place = bucket(@release, device.id)
+  taker = @wave_for(device)
+  List.filled_by(@waves.size, at => match @waves[at].standing(device.readings, named, place) {
+    :within_share => if taker is some(first) and first != at {
+      :taken_earlier(first)
+    } else {
+      :taken
+    }
+    :beyond_share => :beyond_share
+    :unknown => :unknown
+    :unmatched => :unmatched
+  })
 }
 
 // Says that the two rollouts differ only in that `after` has raised one wave's percentage.
@@ -140,6 +180,7 @@ pub fn Rollout.select(self, devices: [Device]) -> List<List<Text>> {
   proved require applies_to_all(self, devices)
   claim result.size == @waves.size
   claim every ids in result { ids.is_sorted() }
+  claim every at, ids in result { ids.size == devices.count(device => @wave_for(device) == at) }
 
   // No device is updated twice, whether by one wave or by two.
   claim every ids in result {
@@ -169,6 +210,10 @@ pub fn Rollout.select(self, devices: [Device]) -> List<List<Text>> {
 
     invariant every ids in selected {
       every id in ids { ids.count_of(id) == 1 }
+    }
+
+    invariant every at, ids in selected {
+      ids.size == devices[..done].count(seen => @wave_for(seen) == at)
     }
 
     if @wave_for(device) is some(taker) { selected[taker].push(device.id) }
