@@ -1,3 +1,5 @@
+import ./model { Plan }
+
 const declarations = """
   release "r"
   attribute model: text
@@ -5,6 +7,7 @@ const declarations = """
   attribute battery: number
   attribute beta: boolean
   attribute installed: version
+  attribute home: one of ["us", "apac"]
   let ready = battery > 20
   """
 
@@ -45,6 +48,7 @@ test "a type mistake is pointed out" {
     ("ready is missing", "ready: `ready` is a condition, not an attribute"),
     ("batery > 1", "batery: `batery` isn't declared above"),
     (`model != ""`, "\"\": an empty cell is missing, so use `is missing`"),
+    ("model != \"\u{a0}a\"", "\"\u{a0}a\": no value starts or ends with a space"),
     (`model != "a "`, "\"a \": no value starts or ends with a space"),
   )
 
@@ -59,11 +63,20 @@ test "a mistake in a declaration is pointed out" {
     ("let again = again", "again: `again` isn't declared above"),
     (`attribute a: one of ["x", "x"]`, `"x": "x" is listed twice`),
     (`attribute a: one of [1]`, "1: a choice is text in double quotes"),
+    (`attribute a: one of ["x "]`, `"x ": no value starts or ends with a space`),
+    (`attribute a: one of [""]`, "\"\": an empty cell is missing, so use `is missing`"),
+    ("let early = late let late = true", "late: `late` isn't declared above"),
     ("wave last: 1% where true", "last: there's already a wave called `last`"),
   )
 
   expect refusals("{statement} wave last: 5% where true") == [expected]
   expect refusals("") == [`"r": this release has no waves`]
+}
+
+test "a name may start with an underscore, and waves have their own names" {
+  expect refusals("let _Ready-2 = true wave battery: 5% where _Ready-2").is_empty()
+  expect refusals("wave a: 5% where true let a = true").is_empty()
+  expect refusals("wave a: 5% where true wave b: 5% where a") == ["a: `a` isn't declared above"]
 }
 
 test "a percentage is from 0 to 100" {
@@ -83,13 +96,14 @@ const attributes: List<(Text, Text)> = [
   ("id", "text"),
   ("model", "text"),
   ("region", "text"),
+  ("home", "text"),
   ("battery", "number"),
   ("beta", "boolean"),
   ("installed", "version"),
 ]
 
 const literals: List<(Text, Text)> = [
-  (`"eu"`, "text"),
+  (`"us"`, "text"),
   ("-1", "number"),
   ("2.5", "number"),
   ("2.5", "version"),
@@ -114,9 +128,51 @@ test "a comparison is accepted just when its types agree, and then it can be eva
       if not is_sound { continue }
 
       rollout = compile("{declarations} {wave}")
-      cells = ["d", "m", "us", "50", "true", "2.0"]
-      readings = List.filled_by(6, at => rollout.attributes[at].kind.parse(cells[at]))
+      cells = ["d", "m", "us", "50", "true", "2.0", "us"]
+      readings = List.filled_by(7, at => rollout.attributes[at].kind.parse(cells[at]))
       expect rollout.waves[0].condition.evaluate(readings, [:yes]) != :unknown
     }
   }
+}
+
+// Each is ill typed in the model's files. The number is where the fault starts in the text.
+const ill_typed: List<(Text, Int)> = [
+  ("battery != installed", 11),
+  ("region != beta", 10),
+  (`installed != "1.9"`, 13),
+  ("7 != home", 0),
+  (`region not in ["eu", "mars"]`, 21),
+  ("reserve in [9, true]", 15),
+  ("region >= home", 0),
+  ("not floor", 4),
+  ("w0", 0),
+]
+
+// Returns every offset at which a part of a condition begins.
+fn part_starts(source: Str) -> List<Size> {
+  var starts = List<Size>()
+  for at in 0..source.size {
+    if [" where ", " = ", " and ", " or ", "("].any(mark => source[..at].ends_with(mark)) {
+      starts.push(at)
+    }
+  }
+
+  starts
+}
+
+test "a mistake anywhere in a file is reported once, where it is" (
+  plan: Plan,
+  place: u8,
+  kind: u8,
+) {
+  source = plan.text()
+  starts = part_starts(source)
+  at = starts[Int(place) % starts.size]
+  (part, offset) = ill_typed[Int(kind) % ill_typed.size]
+  spoiled = "{source[..at]}{part} and {source[at..]}"
+
+  line = source[..at].count("\n") + 1
+  column = source[..at].cut_last('\n').1?.size else panic("the release has the first line")
+  expect compile(spoiled) fails Rejected { mistakes: [mistake] }
+    and mistake.render("f", spoiled).starts_with("f:{line}:{column + offset + 1}: error: ")
 }
