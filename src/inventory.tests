@@ -1,3 +1,5 @@
+import ./values { Number }
+
 const attributes: List<Attribute> = [
   Attribute { name: "id", kind: :text },
   Attribute { name: "region", kind: :text },
@@ -24,6 +26,7 @@ test "an inventory may have no devices" { expect read("id,region,battery\n", att
 
 test "every attribute needs a column" {
   expect flaws("id,Region,battery\na,eu,1") == ["f:1: error: there's no column for `region`"]
+  expect flaws("\n\nid,region") == ["f:3: error: there's no column for `battery`"]
   expect flaws("").size == 3
 }
 
@@ -43,4 +46,72 @@ test "a row that's cut short isn't taken for missing attributes" {
 
 test "a column can't appear twice" {
   expect flaws("id,region,battery, region\n") is [flaw] and flaw.starts_with("f:1: error: ")
+}
+
+test "a line can't end with a lone CR" {
+  expect flaws("id,region,battery\na,eu,1\rb,eu,1\n") is [flaw] and flaw.starts_with("f:2: error: ")
+}
+
+test "an id can't break a line or change the direction of text" {
+  mark = each("\t", "\r", "\u{7f}", "\u{85}", "\u{2028}", "\u{200f}", "\u{202e}", "\u{2066}")
+  expect flaws("id,region,battery\n\"a{mark}b\",eu,1")
+    == ["f:2: error: this id has a control character"]
+}
+
+test "a message that quotes a cell can't carry a terminal code" {
+  expect flaws("id,region,battery\na,eu,\u{1b}[2J")
+    == ["f:2: error: `battery` is a number, but \"\u{fffd}[2J\" isn't"]
+}
+
+// Texts that a looser reader might merge, split or take for missing.
+table Word | text: Str {
+  empty    | ""
+  lower    | "ab"
+  upper    | "AB"
+  longer   | "ab0"
+  seven    | "7"
+  padded   | "007"
+  null     | "null"
+  not_sent | "N/A"
+  comment  | "#a"
+  comma    | "a, b"
+  quote    | "7\" é"
+}
+
+data Row { id: Word, region: Word, battery: i8?, is_spaced: Bool }
+
+fn Row.line(self) -> Text {
+  space = if @is_spaced { " \u{a0}" } else { "" }
+  cells: List<Text> = [@id.text, @region.text, @battery.map(level => "{level}") else ""]
+  cells.map(cell => "\"{space}{cell.replace("\"", "\"\"")}{space}\"").join(",") + "\n"
+}
+
+fn Row.device(self) -> Device {
+  var readings: Readings = [:text(@id.text), none, none]
+  if @region != :empty { readings[1] = :text(@region.text) }
+  if @battery is some(level) { readings[2] = :number(Number.units(Int(level) * 1_000_000)) }
+  Device { id: @id.text, readings }
+}
+
+fn file_of(rows: [Row]) -> Text { "id,region,battery\n" + rows.map(row => row.line()).join("") }
+
+test "each row is read as it's written, unless its id is empty or taken" (rows: List<Row>) {
+  var good = List<Row>(), bad_lines = List<Text>()
+  for at, row in rows {
+    if row.id == :empty or good.any(other => other.id == row.id) {
+      bad_lines.push("f:{at + 2}")
+    } else {
+      good.push(row)
+    }
+  }
+
+  expect read(file_of(good), attributes) == good.map(row => row.device())
+  expect flaws(file_of(rows)).map(flaw => Text(flaw.cut_text(": error").0)) == bad_lines
+}
+
+test "a device that reports nothing is kept, however many attributes there are" {
+  columns =
+    attributes + List.filled_by(each(0, 1, 20), n => Attribute { name: "c{n}", kind: :text })
+  text = "{columns.map(column => column.name).join(",")}\na{",".repeat(columns.size - 1)}"
+  expect read(text, columns) is [device] and device.readings[1..].all(reading => reading is none)
 }

@@ -24,3 +24,9 @@ test "1.10 is below 1.9 as a number, and above it as a version" {
   expect value(:number, "1.10").is_below(value(:number, "1.9"))
   expect value(:version, "1.9").is_below(value(:version, "1.10"))
 }
+
+test "a number is exact to its limits, and is refused rather than rounded" {
+  text = each("9000000000000.000001", "-9000000000000.000001")
+  expect value(:number, text).spelling() == text
+  expect Type.number.parse(each("10000000000000", "-10000000000000", "39.9999999")) is none
+}
