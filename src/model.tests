@@ -208,11 +208,14 @@ fn Field.relates(self, a: Int, relation: Relation, b: Int) -> Bool {
   [a == b, a != b, a < b, a <= b, a > b, a >= b][@allowed(relation)]
 }
 
-pub fn Unit.is_within(self, share: Share) -> Bool {
-  hash = codec.hex(sha256.sha256("model:{@id}")).first_bytes(8).parse_digits(16)
+// The answer is in hundredths of a percent.
+pub fn bucket(release: Str, id: Str) -> Int {
+  hash = codec.hex(sha256.sha256("{release}:{id}")).first_bytes(8).parse_digits(16)
     else panic("a hash is hex")
-  hash % 10_000 < share.hundredths
+  hash % 10_000
 }
+
+pub fn Unit.is_within(self, share: Share) -> Bool { bucket("model", @id) < share.hundredths }
 
 // Each wave in turn takes its units from those that are left. Returns each wave's ids.
 pub fn Plan.picks(self, units: [Unit]) -> List<List<Text>> {

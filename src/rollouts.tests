@@ -1,3 +1,5 @@
+import ./model
+
 fn everyone(shares: [Percent], release: Str = "fw-2.4.0") -> Rollout {
   waves = shares.map(share => Wave { name: "", condition: :constant(true), share })
   Rollout { release, attributes: [], definitions: [], waves }
@@ -12,6 +14,20 @@ test "buckets never change" {
   expect bucket("fw-2.4.0", "dev-001") == 12.44
   expect bucket("fw-2.4.0", "dev-002") == 64.12
   expect bucket("fw-2.4.0", "é") == 86.70
+  expect bucket("FW 2.4", "3F2504E0-4F89-11D3-9A0C-0305E82C3301") == 35.76
+}
+
+test "a bucket follows README.md's formula, for any names" (release: Text, id: Text) {
+  expect bucket(release, id) == Hundredths.units(model.bucket(release, id))
+}
+
+// The proofs about raising a percentage start from the number that was read.
+test "every percentage is read exactly" {
+  for n in 0..=10_000 {
+    written = "{n / 100}.{(n % 100).zero_pad(2)}"
+    expect parse_percent(written) == Hundredths.units(n)
+    expect parse_percent(written.trim_suffix("0").trim_suffix(".0")) == Hundredths.units(n)
+  }
 }
 
 test "a share reaches the buckets below it" {

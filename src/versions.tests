@@ -32,3 +32,34 @@ test "a malformed version is refused" {
   expect parse(text) is none
   expect parse("1.99999999999999999999") is none
 }
+
+// Pre-release labels in Semantic Versioning's order: numbers by value, and then words in ASCII.
+const rising_labels: List<Text> = ["0", "2", "10", "-", "1a", "RC", "a", "a-1", "rc10", "rc2"]
+
+type Numeral = Int where 0 <= it <= 2
+type LabelRank = Int where 0 <= it <= 9
+data Draft { numbers: (Numeral, Numeral), labels: List<LabelRank>, has_build: Bool }
+
+fn Draft.version(self) -> Version {
+  var text = "{@numbers.0 * 5}.{@numbers.1 * 5}"
+  for at, rank in @labels {
+    text.add("{if at == 0 { "-" } else { "." }}{rising_labels[rank]}")
+  }
+
+  version(if @has_build { "{text}+b-1.2" } else { text })
+}
+
+fn Draft.precedes(self, other: Draft) -> Bool {
+  if @numbers != other.numbers { return @numbers < other.numbers }
+  if @labels.is_empty() { return false }
+  other.labels.is_empty() or @labels < other.labels
+}
+
+test "versions are ordered as in Semantic Versioning" (a: Draft, b: Draft) {
+  for other in [b, Draft { ..b, numbers: a.numbers }] {
+    expect (a.version() < other.version()) == a.precedes(other)
+    expect (a.version() == other.version()) == not (a.precedes(other) or other.precedes(a))
+  }
+
+  expect version(a.version().spelling()) == a.version()
+}
