@@ -65,15 +65,22 @@ test "an explanation agrees with the model" (plan: Plan, number: u8) {
   outcome = if taker is some(at) { "in wave w{at}" } else { "not in any wave" }
   expect lines[0] == "{unit.id} is {outcome}."
 
+  hundredths = model.bucket("model", unit.id)
+  place = "{hundredths / 100}.{(hundredths % 100).zero_pad(2)}"
+  expect lines[1] == "Its bucket for model is {place}."
+
+  var verdicts = List<Text>()
   for at, (rule, share) in plan.waves() {
-    verdict = match rule.holds(unit) {
+    verdicts.push(match rule.holds(unit) {
       none => "not taken, as the condition is unknown"
       some(false) => "not taken, as the condition is false"
-      some(true) if taker == at => "taken"
-      some(true) if unit.is_within(share) => "not taken, as wave w"
-      some(true) => "not taken, as bucket"
-    }
-
-    expect lines.any(line => line.starts_with("wave w{at} ({share.text}%): {verdict}"))
+      some(true) if taker == at => {
+        "taken, as the condition is true and bucket {place} is below {share.text}"
+      }
+      some(true) if unit.is_within(share) => "not taken, as wave w{taker else -1} took it first"
+      some(true) => "not taken, as bucket {place} is not below {share.text}"
+    })
   }
+
+  expect lines[2..].map(line => Text(line.cut_text("  (").0)) == plan.explanation(unit, verdicts)
 }

@@ -229,6 +229,49 @@ pub fn Plan.picks(self, units: [Unit]) -> List<List<Text>> {
   picks
 }
 
+// Returns the lines that explain each statement, without the readings that follow a test.
+// `verdicts` has the words for each wave.
+pub fn Plan.explanation(self, unit: Unit, verdicts: [Text]) -> List<Text> {
+  var definitions = List<Rule>(), lets = List<Text>(), waves = List<Text>()
+  for at, stage in @stages() {
+    for body in stage.definitions {
+      lets.append(["", "let d{definitions.size}"])
+      lets.append(tree(body.rule(), definitions, unit, ""))
+      definitions.push(expanded(body.rule(), definitions))
+    }
+
+    waves.append(["", "wave w{at} ({stage.share.text}%): {verdicts[at]}"])
+    waves.append(tree(stage.body.rule(), definitions, unit, ""))
+  }
+
+  lets + waves
+}
+
+fn tree(rule: Rule, definitions: [Rule], unit: Unit, indent: Str) -> List<Text> {
+  (label, children): (Text, List<Rule>) = match rule {
+    :both(_, _) => ("all of", chain(rule, true))
+    :either(_, _) => ("any of", chain(rule, false))
+    :opposite(inner) => ("not", [inner])
+    :outside(field, a, b) => ("not", [:inside(field, a, b)])
+    :present(field) => ("not", [:absent(field)])
+    else => (written(rule, definitions.size), [])
+  }
+
+  truth = expanded(rule, definitions).holds(unit).map(holds => "{holds}") else "unknown"
+  var lines: List<Text> = ["  {truth.pad_end(7)}  {indent}{label}"]
+  for child in children { lines.append(tree(child, definitions, unit, "{indent}  ")) }
+  lines
+}
+
+// Lists the parts of a run of `and`s, or of `or`s.
+fn chain(rule: Rule, is_and: Bool) -> List<Rule> {
+  match rule {
+    :both(a, b) if is_and => chain(a, is_and) + chain(b, is_and)
+    :either(a, b) if not is_and => chain(a, is_and) + chain(b, is_and)
+    else => [rule]
+  }
+}
+
 test "the fleet has every pair of values and gaps" {
   field = each(Field.all)
   pairs =

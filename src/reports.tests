@@ -31,6 +31,8 @@ test "the summary's counts are the model's" (plan: Plan) {
   (rollout, devices) = load(plan, units)
   picks = plan.picks(units)
   tallies = tally(rollout, devices)
+  report = summary(rollout, devices)
+  expect report.ends_with("\nSelected {picks.sum(ids => ids.size)} of {units.size}.\n")
 
   for at, (rule, share) in plan.waves() {
     matching = units.filter(unit => rule.holds(unit) == true)
@@ -42,5 +44,9 @@ test "the summary's counts are the model's" (plan: Plan) {
       unknown: units.count(unit => rule.holds(unit) is none),
       unmatched: units.count(unit => rule.holds(unit) == false),
     }
+
+    Tally { taken, taken_earlier, beyond_share, unknown, unmatched } = tallies[at]
+    expect report.lines()[at + 1].words().list().join(" ")
+      == "w{at} {share.text}% {taken} {taken_earlier} {beyond_share} {unknown} {unmatched}"
   }
 }
