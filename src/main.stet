@@ -80,6 +80,13 @@ fn answer(command: Command) -> Text {
 }
 
 fn run(command: Command) {
+  // Nothing is printed until the rollout file has been accepted, and the inventory if there's one.
+  claim before io.with_stdout(_) {
+    checker.compile returned _ and (command is :check(_) or inventory.read returned _)
+  }
+
+  claim never uses Stdout except [io.with_stdout]
+
   output = answer(command)
   io.with_stdout(add => add(output)) catch e {
     fail Failure.output_lost("the output is incomplete: {e.text()}")

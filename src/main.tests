@@ -117,6 +117,50 @@ test "explain finds a device by its id" with scenarios {
   })
 }
 
+test "a wave or a device is found by its exact name" with scenarios {
+  with_tool(() => {
+    write_file(
+      "plan",
+      `release "r" wave ab: 100% where id == "d10" wave A: 100% where id == "D1"`
+        + " wave a: 100% where true",
+    )
+    write_file("fleet", "id\nd10\né\nD1\nd2\nd1\nZ\nd100\n")
+    expect run_command("run plan fleet --wave a") == printed("Z\nd1\nd100\nd2\né")
+    expect run_command("run plan fleet --wave A") == printed("D1")
+    expect run_command("explain plan fleet d1").stdout.starts_with("d1 is in wave a.\n")
+    expect run_command("explain plan fleet d")
+      == refused(2, `rollout: there's no device with the id "d"`)
+  })
+}
+
+test "every command refuses a type mistake before it reads the inventory" with scenarios {
+  command = each("run bad x", "run bad x --wave a", "summary bad x", "explain bad x th-001")
+  with_tool(() => {
+    write_file("bad", `release "r" wave a: 100% where id != 7`)
+    outcome = run_command(command)
+    expect outcome.exit_code == 1 and outcome.stdout == ""
+    expect outcome.stderr.starts_with("bad:1:38: error: ")
+  })
+}
+
+test "every command refuses a repeated id, whichever device it's about" with scenarios {
+  command = each("run plan -", "run plan - --wave early", "summary plan -", "explain plan - th-002")
+  with_tool(() => {
+    expect run_command(command, input: concat([example_fleet, "th-001,T100,us,50,2.0,false"]))
+      == refused(1, `-:14: error: the id "th-001" is already on line 2`)
+  })
+}
+
+test "the first 20 bad rows are shown" with scenarios {
+  with_tool(() => {
+    write_file("plan", `release "r" wave a: 5% where true`)
+    shown = List.filled_by(20, at => "-:{at + 2}: error: this device has no id").join("\n")
+    expect run_command("run plan -", input: "id,x\n" + ",1\n".repeat(20)) == refused(1, shown)
+    expect run_command("run plan -", input: "id,x\n" + ",1\n".repeat(21))
+      == refused(1, "{shown}\n... and 1 more")
+  })
+}
+
 test "nothing is selected if either file has a mistake" with scenarios {
   with_tool(() => {
     write_file("bad", concat([example_rollout, "wave late: 1% where model > 1"]))
@@ -136,6 +180,7 @@ test "nothing is selected if either file has a mistake" with scenarios {
 test "a file that can't be read, and a wrong command line" with scenarios {
   with_tool(() => {
     expect run_command("check x") == refused(2, `rollout: "x": no such file or folder`)
+    expect run_command("run plan x") == refused(2, `rollout: "x": no such file or folder`)
     expect run_command("check").exit_code == 2
     expect run_command("--help").stdout.contains("usage")
   })

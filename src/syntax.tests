@@ -65,6 +65,10 @@ test "a mistake in the syntax says what was expected" {
     ("let a = b = 1", "=: expected `==` to compare two values, but found `=`"),
     ("let a = (b", ": expected `)`, but found the end of the file"),
     ("let a = b and wave", "wave: expected a condition, but found the keyword `wave`"),
+    (
+      "let a = b != missing",
+      "missing: expected a value, or a test such as `region is missing`, but found the keyword `missing`",
+    ),
     ("let a = b in []", "]: expected a value, but found `]`"),
     ("let a = b in [1 2]", "2: expected `,` or `]`, but found `2`"),
     ("let a = 1 < b < 3", "<: expected `attribute`, `let` or `wave`, but found `<`"),

@@ -30,6 +30,12 @@ expect_text out 'no mistakes in 1 wave'
 printf 'id,region\na,eu\nb,\nc,us\n' | expect_exit 0 "$PROGRAM" run plan -
 printf 'wave,id\nabroad,c\n' | diff - out
 
+# A list that was cut short mustn't pass for the whole wave.
+if [ -c /dev/full ]; then
+  printf 'id,region\nc,us\n' | expect_exit 3 sh -c '"$PROGRAM" run plan - > /dev/full'
+  expect_text err 'the output is incomplete'
+fi
+
 sed 's/"eu"/7/' plan > bad
 expect_exit 1 "$PROGRAM" check bad
 expect_text err 'bad:3:39: error:'
