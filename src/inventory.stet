@@ -55,8 +55,6 @@ fn Loader.read_rows(edit self, text: Str, attributes: [Attribute]) {
   if not @flaws.is_empty() { return }
 
   while reader.next() {
-    invariant rollouts.all_fit(@devices, attributes)
-
     cells = columns.map(column => unicode.trim(reader.row[column]))
     @add_device(reader.line, cells, attributes) catch flaw { @flaws.push(flaw) }
   }

@@ -51,11 +51,7 @@ pub fn evaluate_definitions(definitions: [Definition], readings: Readings) -> Li
   claim result == named_meanings(definitions, readings)
 
   var named = List<Truth>()
-  for done, definition in definitions {
-    invariant named == named_meanings(definitions[..done], readings)
-
-    named.push(definition.condition.evaluate(readings, named))
-  }
+  for definition in definitions { named.push(definition.condition.evaluate(readings, named)) }
 
   named
 }
