@@ -67,7 +67,8 @@ test "a mistake in the syntax says what was expected" {
     ("let a = b and wave", "wave: expected a condition, but found the keyword `wave`"),
     (
       "let a = b != missing",
-      "missing: expected a value, or a test such as `region is missing`, but found the keyword `missing`",
+      "missing: expected a value, or a test such as `region is missing`,"
+        + " but found the keyword `missing`",
     ),
     ("let a = b in []", "]: expected a value, but found `]`"),
     ("let a = b in [1 2]", "2: expected `,` or `]`, but found `2`"),
