@@ -10,6 +10,8 @@
 - **Should one bad inventory row stop the run?** Here it does, and nothing is selected. Skipping the
   row, or treating its value as missing, would hide a broken export. So "enlarging the inventory
   never changes who is picked" is about inventories that are accepted.
+- **Should two `one of` attributes with different lists be comparable?** Here they are, as text. So
+  if the lists share no value, `region != tier` is accepted, and is true wherever both are reported.
 
 ## Rules that must always hold
 1. Raising a wave's percentage only ever adds devices to it, and drops nobody from the rollout.
@@ -17,14 +19,15 @@
 3. A comparison on a missing attribute is unknown, and stays unknown when it's negated. No device is
    picked on an unknown condition.
 4. A type mistake is rejected, with its location, before anything is selected.
-5. No device is in two waves, or in a wave whose condition it doesn't meet.
-6. The explanation of a device agrees with the list.
+5. No device is listed twice, in one wave or in two, or is in a wave whose condition it doesn't meet.
+6. The explanation of a device, and the summary's counts, agree with the list.
 
 ## Other rules
 - Ids and text are compared exactly, so case matters. Only `true` and `false` in the inventory may be
   in any case.
 - Only an empty or blank cell is missing. In a `text` column, `N/A` and `null` are ordinary values,
   so use `one of` where an export might write those.
+- A `one of` attribute can be compared with a `text` attribute, or with another `one of`.
 - A condition can't compare with empty text, or text that starts or ends with a space, since no cell
   could match it.
 - An id can't have a control character or a mark that changes the direction of text.

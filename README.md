@@ -92,23 +92,53 @@ It's held in memory: a million devices with three attributes took 2 seconds and 
 
 ## What's proved, and what's tested
 
-Proved, of a rollout and devices that have already been read, in any run that finishes:
+The proofs start from the parsed rollout file and the inventory's cells, and stop at the lists and
+counts that are then printed. They're about runs that finish.
+
+**Proved of the rollout file:**
+- A file that's accepted is well typed. Every name is declared once, above its use. A comparison or
+  a list has only values of its attribute's type, and only numbers and versions are ordered.
+- The rollout that's run has each statement of the file, with the same conditions, so no mistake is
+  skipped or replaced.
+- No command ever compares values of two types, and evaluating a condition can't crash, except by
+  running out of stack or memory.
+- No command prints its answer until the rollout file has been accepted, and the inventory too if
+  it takes one.
+
+Parsing is only tested, and so is how a number, version, boolean or percentage is read. So are the
+location of a mistake, that a correct file is accepted, and that the deepest nesting fits the stack.
+
+**Proved of the inventory:** in one that's accepted, no two devices have the same id, and each value
+has its attribute's type. A value is missing just when its cell is empty. Splitting the file into
+cells, trimming them and finding each attribute's column are only tested, and so is that every row
+becomes a device, with its own id and values.
+
+**Proved of missing attributes:**
+- A comparison is unknown just when it reads a missing attribute, and a negation just when what it
+  negates is. A `let` has the value of its condition, including unknown.
+- A device that a wave takes would also be taken, by that wave or an earlier one, if it had reported
+  any valid values for its missing attributes. The exception is a wave that asks `is missing` or
+  `is not missing` of one of those, itself or through a `let`.
+
+**Proved of the selection:**
 - Raising a wave's percentage keeps every device that it had. Any other device stays where it was or
   joins that wave, and none is dropped or put off to a later wave.
 - Whether a device is in a wave's list depends only on the rollout and that device, and not on the
-  other devices or their order.
+  other devices or their order. Each list is sorted.
 - A device is taken by the first wave whose condition is true and whose percentage is above its
   bucket, and by no other. So 0% takes nobody, and 100% leaves no matching device out of the rollout.
-- A comparison is unknown just when it reads a missing attribute, and a negation just when what it
-  negates is.
-- If a condition without `is missing` is true or false, no value for a missing attribute, and no
-  answer for an unknown named condition, would change that.
+- No id is listed twice, in one wave or in two.
+- The outcome that `explain` works out for each wave is "taken" just where the device is listed, and
+  any other gives a true reason. In `summary`, a wave's count of taken devices is the length of its
+  list, and its five counts add up to the number of devices.
 
-Only tested: parsing, the type checker and its locations, reading the inventory and refusing repeated
-ids, the order of versions, working out the `let`s in turn, the bucket's formula and its even
-spread, and all that's printed, including that `explain` and `summary` agree with `run`. Generated
-rollout files are compared with a separate model (src/model.tests), and test/large.py runs the built
-program on 200,000 devices.
+The bucket's formula and its even spread, the order of versions, and which of the other four counts
+a device is in are only tested. So is turning any of these results into text.
 
-Checked at run time: a condition that ordered values of two types, or named an attribute that isn't
-there, would stop the program. The type checker is meant to rule both out.
+**The tests** generate rollout files with chains of `let`s and every kind of condition, and compare
+the lists, the summary and the explanation with a separate model (src/model.tests). They plant type
+mistakes in those files and check each location, read generated inventories back, and check versions
+and buckets against models too. test/large.py runs the built program on 200,000 devices.
+
+**Checked at run time:** outside the evaluation of conditions, the program isn't proved free of
+crashes. An index or a sum that went out of range there would stop it.
