@@ -1,0 +1,44 @@
+#!/usr/bin/env python3
+"""Checks that the cost of the built program, $PROGRAM, grows in step with the size of its input."""
+import os
+import subprocess
+
+SIZE = 100_000
+
+
+def measure(statements, rows):
+    """Returns the exit code of a run, and the processor time that it took."""
+    with open("plan", "w") as plan:
+        plan.write(f'release "growth"\n{statements}\n')
+    with open("fleet.csv", "w") as fleet:
+        fleet.writelines(f"{row}\n" for row in rows)
+
+    command = [os.environ["PROGRAM"], "run", "plan", "fleet.csv"]
+    child = subprocess.Popen(command, stdout=subprocess.DEVNULL)
+    _, status, usage = os.wait4(child.pid, 0)
+    return os.waitstatus_to_exitcode(status), usage.ru_utime
+
+
+def names(size):
+    return [f"name-{n:06}" for n in range(size)]
+
+
+def listed(size):
+    return "[" + ", ".join(f'"{name}"' for name in names(size)) + "]"
+
+
+def many_choices(size):
+    statements = f"attribute site: one of {listed(size)} wave a: 50% where true"
+    return statements, ["id,site", *(f"{name},{name}" for name in names(size))]
+
+
+# Ten times the input takes about ten times as long, or a hundred if the work is quadratic.
+failures = []
+for shape in [many_choices]:
+    small_code, small = measure(*shape(SIZE // 10))
+    large_code, large = measure(*shape(SIZE))
+    assert small_code == large_code == 0, shape.__name__
+    if large > 30 * small + 1:
+        failures.append(f"{shape.__name__}: {large:.2f} s, but {small:.2f} s for a tenth of it")
+
+assert not failures, failures
