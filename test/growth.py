@@ -32,9 +32,43 @@ def many_choices(size):
     return statements, ["id,site", *(f"{name},{name}" for name in names(size))]
 
 
+def long_list(size):
+    statements = f"wave a: 50% where id in {listed(size)}"
+    return statements, ["id", *names(size)]
+
+
+def long_list_of_choices(size):
+    statements = f"attribute site: one of {listed(size)} wave a: 50% where site in {listed(size)}"
+    return statements, ["id,site", "a,"]
+
+
+def long_condition(size):
+    condition = " or ".join(f'id == "{name}"' for name in names(size))
+    return f"wave a: 50% where {condition}", ["id", "a"]
+
+
+def many_attributes(size):
+    statements = "".join(f"attribute {name}: text\n" for name in names(size))
+    return statements + "wave a: 50% where true", [",".join(["id", *names(size)]), "a" + "," * size]
+
+
+def many_definitions_and_waves(size):
+    lines = (f"let {name} = true wave {name}: 0% where {name}" for name in names(size))
+    return "\n".join(lines), ["id", "a"]
+
+
+SHAPES = [
+    many_choices,
+    long_list,
+    long_list_of_choices,
+    long_condition,
+    many_attributes,
+    many_definitions_and_waves,
+]
+
 # Ten times the input takes about ten times as long, or a hundred if the work is quadratic.
 failures = []
-for shape in [many_choices]:
+for shape in SHAPES:
     small_code, small = measure(*shape(SIZE // 10))
     large_code, large = measure(*shape(SIZE))
     assert small_code == large_code == 0, shape.__name__
