@@ -134,9 +134,9 @@ fn Checker.declared_type(edit self, declared: Declared) -> Type {
   match declared {
     :plain(kind) => kind
     :one_of(items) => {
-      var choices = List<Text>()
+      var choices = Set<Text>()
       for item in items {
-        choices.push(read_choice(item, choices)) catch mistake { @mistakes.push(mistake) }
+        choices.add(read_choice(item, choices)) catch mistake { @mistakes.push(mistake) }
       }
 
       :one_of(choices)
@@ -144,7 +144,7 @@ fn Checker.declared_type(edit self, declared: Declared) -> Type {
   }
 }
 
-fn read_choice(item: Token, earlier: [Text]) -> Text {
+fn read_choice(item: Token, earlier: Set<Text>) -> Text {
   :string(choice) = item.kind else fail mistake_at(item, "a choice is text in double quotes")
   require_reportable(item, choice)
   if earlier.has(choice) { fail mistake_at(item, "{item.text} is listed twice") }

@@ -42,10 +42,13 @@ fn Loader.read_rows(edit self, text: Str, attributes: [Attribute]) {
   var reader = csv.named_reader(text, ',')
   reader.rename_columns(name => unicode.trim(name))
 
+  var column_by_name = Map<Text, Size>()
+  for column, name in reader.names { column_by_name[name] = column }
+
   // An absent column is more likely a misspelling than an attribute that no device reports.
   var columns = List<Size>()
   for attribute in attributes {
-    if reader.names.find(attribute.name) is some(column) {
+    if column_by_name.get(attribute.name) is some(column) {
       columns.push(column)
     } else {
       @flaws.push(Flaw { line: reader.line, message: "there's no column for `{attribute.name}`" })

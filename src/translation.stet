@@ -57,7 +57,10 @@ spec fn translates_type(declared: Declared, kind: Type) -> Bool {
     :one_of(items) => {
       kind is :one_of(choices)
         and choices.size == items.size
-        and every at, item in items { item.kind is :string(text) and text == choices[at] }
+        and (every item in items { item.kind is :string(text) and choices.has(text) })
+        and every choice in choices {
+          any item in items { item.kind is :string(text) and text == choice }
+        }
     }
   }
 }

@@ -2,7 +2,7 @@
 import ./versions { Version }
 
 pub type Number = Decimal(6)
-pub type Type = text | number | boolean | version | one_of(List<Text>)
+pub type Type = text | number | boolean | version | one_of(Set<Text>)
 pub type Value = text(Text) | number(Number) | boolean(Bool) | version(Version)
 
 pub spec fn has_type(value: Value, kind: Type) -> Bool {

@@ -5,14 +5,14 @@ test "each type reads its own values" {
   expect Type.number.parse("-12.50") == :number(-12.5)
   expect Type.boolean.parse(each("true", "TRUE")) == :boolean(true)
   expect Type.boolean.parse("False") == :boolean(false)
-  expect Type.one_of(["eu", "us"]).parse("us") == :text("us")
+  expect Type.one_of(Set.of(["eu", "us"])).parse("us") == :text("us")
 }
 
 test "a value of another type is refused" {
   expect Type.number.parse(each("full", "80%", "1.2.3", "0.0000001", "1e30", "NaN")) is none
   expect Type.boolean.parse(each("yes", "1")) is none
   expect Type.version.parse("latest") is none
-  expect Type.one_of(["eu", "us"]).parse("EU") is none
+  expect Type.one_of(Set.of(["eu", "us"])).parse("EU") is none
 }
 
 test "a number is spelled without the zeros after its decimals" {
