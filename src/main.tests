@@ -161,6 +161,20 @@ test "the first 20 bad rows are shown" with scenarios {
   })
 }
 
+test "an error names only the first few of a long list of choices" with scenarios {
+  with_tool(() => {
+    choices = List.filled_by(1000, n => "\"s{n}\"")
+    plan = "release \"r\" attribute site: one of [{choices.join(", ")}] wave a: 5% where true"
+    write_file("plan", plan)
+    message = "`site` is one of {choices[..10].join(", ")} and 990 more, but \"S1\" isn't"
+    expect run_command("run plan -", input: "id,site\na,S1\n")
+      == refused(1, "-:2: error: {message}")
+
+    write_file("plan", "{plan} and\nsite == \"S1\"")
+    expect run_command("check plan").stderr.starts_with("plan:2:9: error: {message}\n")
+  })
+}
+
 test "nothing is selected if either file has a mistake" with scenarios {
   with_tool(() => {
     write_file("bad", concat([example_rollout, "wave late: 1% where model > 1"]))
