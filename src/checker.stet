@@ -311,4 +311,4 @@ fn Checker.binding(self, name: Token) -> Binding {
 
 fn describe(attribute: Attribute) -> Text { "`{attribute.name}` is {attribute.kind.describe()}" }
 
-fn mistake_at(token: Token, message: Str) -> Mistake { Mistake { span: token.span, message } }
+fn mistake_at(token: Token, message: Str) -> Mistake { Mistake(token.span, message) }

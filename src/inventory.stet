@@ -3,9 +3,12 @@ import csv
 import printf
 import unicode
 import ./conditions { Readings }
+import ./mistakes
 import ./rollouts { Attribute, Device }
 
-pub data Flaw { line: Size, message: Text }
+pub type Flaw { line: Size, message: Text }
+  claim @message.size <= mistakes.max_message_bytes
+
 pub data Unusable { flaws: List<Flaw> }
 
 pub fn Flaw.render(self, file: Str) -> Text {

@@ -5,7 +5,15 @@ import unicode
 
 // Byte offsets in the rollout file.
 pub data Span { start: Size, end: Size }
-pub data Mistake { span: Span, message: Text }
+
+// A message may quote its input, and there can be one for every row or value in a file. Without a
+// limit, they could take far more memory than the file does.
+pub const max_message_bytes = 400
+
+pub type Mistake { pub readonly span: Span, pub readonly message: Text }
+  claim @message.size <= max_message_bytes
+
+pub fn Mistake.new(span: Span, message: Str) -> Mistake { Mistake { span, message } }
 
 // How much of a long line, such as a list of ids, is shown on each side of a mistake's start.
 const context_bytes = 100

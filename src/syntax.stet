@@ -26,7 +26,7 @@ pub type Expression =
 pub fn parse(source: Str) -> Program {
   var parser = Parser { tokens: tokens.split(source) }
   parser.program() catch TooDeep {} {
-    fail Mistake { span: parser.peek().span, message: "this condition is nested too deeply" }
+    fail Mistake(parser.peek().span, "this condition is nested too deeply")
   }
 }
 
@@ -181,5 +181,5 @@ fn Parser.expected(self, wanted: Str) -> Mistake {
     :name | :symbol | :numeral | :string(_) => "`{token.text}`"
   }
 
-  Mistake { span: token.span, message: "expected {wanted}, but found {found}" }
+  Mistake(token.span, "expected {wanted}, but found {found}")
 }

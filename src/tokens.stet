@@ -48,7 +48,7 @@ pub fn split(source: Str) -> List<Token> {
 fn refuse_lone_returns(source: Str) {
   for at, byte in source.bytes {
     if byte == '\r' and source.get(at + 1) != '\n' {
-      fail Mistake { span: Span { start: at, end: at + 1 }, message: "end a line with LF or CR LF" }
+      fail Mistake(Span { start: at, end: at + 1 }, "end a line with LF or CR LF")
     }
   }
 }
@@ -105,5 +105,5 @@ fn read_string(edit input: scan.Scanner) -> Text {
 }
 
 fn mistake_since(start: Size, input: scan.Scanner, message: Str) -> Mistake {
-  Mistake { span: Span { start, end: input.offset() }, message }
+  Mistake(Span { start, end: input.offset() }, message)
 }
