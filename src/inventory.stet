@@ -6,10 +6,12 @@ import ./conditions { Readings }
 import ./mistakes
 import ./rollouts { Attribute, Device }
 
+pub data Unusable { flaws: List<Flaw> }
+
 pub type Flaw { line: Size, message: Text }
   claim @message.size <= mistakes.max_message_bytes
 
-pub data Unusable { flaws: List<Flaw> }
+fn Flaw.new(line: Size, message: Str) -> Flaw { Flaw { line, message: mistakes.shorten(message) } }
 
 pub fn Flaw.render(self, file: Str) -> Text {
   "{file}:{@line}: error: {printf.replace_control_chars(@message)}"
@@ -23,7 +25,7 @@ pub fn read(text: Str, attributes: [Attribute]) -> List<Device> {
 
   var loader = Loader {}
   loader.read_rows(text, attributes) catch e {
-    loader.flaws.push(Flaw { line: e.line, message: "{e.kind.message()}" })
+    loader.flaws.push(Flaw(e.line, "{e.kind.message()}"))
   }
 
   if not loader.flaws.is_empty() { fail Unusable { flaws: loader.flaws } }
@@ -54,7 +56,7 @@ fn Loader.read_rows(edit self, text: Str, attributes: [Attribute]) {
     if column_by_name.get(attribute.name) is some(column) {
       columns.push(column)
     } else {
-      @flaws.push(Flaw { line: reader.line, message: "there's no column for `{attribute.name}`" })
+      @flaws.push(Flaw(reader.line, "there's no column for `{attribute.name}`"))
     }
   }
 
@@ -69,15 +71,15 @@ fn Loader.read_rows(edit self, text: Str, attributes: [Attribute]) {
 // `cells` are in the order of `attributes`, of which the first is the id.
 fn Loader.add_device(edit self, line: Size, cells: [Str], attributes: [Attribute]) {
   id = cells[0]
-  if id.is_empty() { fail Flaw { line, message: "this device has no id" } }
+  if id.is_empty() { fail Flaw(line, "this device has no id") }
 
   // A line break in an id would pass for a second device in a list of ids.
   if id.char_list().any(c => c.is_unsafe_to_print()) {
-    fail Flaw { line, message: "this id has a control character" }
+    fail Flaw(line, "this id has a control character")
   }
 
   if @line_by_id.get(id) is some(first) {
-    fail Flaw { line, message: "the id \"{id}\" is already on line {first}" }
+    fail Flaw(line, "the id \"{id}\" is already on line {first}")
   }
 
   @line_by_id[id] = line
@@ -99,8 +101,8 @@ fn read_cells(line: Size, cells: [Str], attributes: [Attribute]) -> Readings {
   for at, Attribute { name, kind } in attributes {
     cell = cells[at]
     if cell.is_empty() { continue }
-    readings[at] = kind.parse(cell)
-      else fail Flaw { line, message: "`{name}` is {kind.describe()}, but \"{cell}\" isn't" }
+    readings[at] =
+      kind.parse(cell) else fail Flaw(line, "`{name}` is {kind.describe()}, but \"{cell}\" isn't")
   }
 
   readings

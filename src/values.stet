@@ -33,6 +33,8 @@ fn parse_boolean(text: Str) -> Bool? {
   none
 }
 
+const max_choices_shown = 10
+
 // Completes a sentence such as "`battery` is …".
 pub fn Type.describe(self) -> Text {
   match self {
@@ -40,7 +42,11 @@ pub fn Type.describe(self) -> Text {
     :number => "a number"
     :boolean => "true or false"
     :version => "a version"
-    :one_of(choices) => "one of " + choices.map(choice => "\"{choice}\"").join(", ")
+    :one_of(choices) => {
+      shown = List.filled_by(min(choices.size, max_choices_shown), at => "\"{choices.key_at(at)}\"")
+      rest = if choices.size > shown.size { " and {choices.size - shown.size} more" } else { "" }
+      "one of {shown.join(", ")}{rest}"
+    }
   }
 }
 
