@@ -55,6 +55,11 @@ test "a type mistake is pointed out" {
   expect refusals("wave a: 5% where {condition}") == [expected]
 }
 
+test "two `one of` attributes that share no value can't be compared" {
+  found = refusals(`attribute sold: one of ["EU", "US"] wave a: 100% where region != sold`)
+  expect found == ["sold: `region` is one of \"eu\", \"us\", but `sold` is one of \"EU\", \"US\""]
+}
+
 test "a mistake in a declaration is pointed out" {
   (statement, expected) = each(
     ("attribute ready: text", "ready: `ready` is already declared"),
