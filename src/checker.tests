@@ -1,3 +1,4 @@
+import ./inventory
 import ./model { Plan }
 
 const declarations = """
@@ -138,6 +139,31 @@ test "a comparison is accepted just when its types agree, and then it can be eva
       expect rollout.waves[0].condition.evaluate(readings, [:yes]) != :unknown
     }
   }
+}
+
+// The types of text: any text at all, and each list that can be made of three words.
+const text_types: List<Text> = [
+  "text",
+  `one of ["a"]`,
+  `one of ["b"]`,
+  `one of ["A"]`,
+  `one of ["a", "b"]`,
+  `one of ["A", "a"]`,
+  `one of ["b", "A"]`,
+  `one of ["A", "b", "a"]`,
+]
+
+test "two attributes can be compared just when a device could report one value for both" {
+  left = each(text_types)
+  right = each(text_types)
+  declared = "attribute x: {left} attribute y: {right}"
+  rollout = compile("release \"r\" {declared} wave a: 5% where true")
+  can_agree = ["a", "b", "A"].any(word => {
+    _ = inventory.read("id,x,y\nd,{word},{word}", rollout.attributes) catch _ { return false }
+    true
+  })
+
+  expect refusals("{declared} wave a: 5% where x {each("==", "!=")} y").is_empty() == can_agree
 }
 
 // Each is ill typed in the model's files. The number is where the fault starts in the text.

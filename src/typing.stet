@@ -1,9 +1,11 @@
 // The language's typing rules, for claims. They share no code with the checker that they judge.
 part of rollouts
 
-spec fn hold_the_same_values(a: Type, b: Type) -> Bool {
+// If two attributes could never be equal, `!=` would pick every device that reports both.
+spec fn can_be_equal(a: Type, b: Type) -> Bool {
   match a {
-    :text | :one_of(_) => b is :text | :one_of(_)
+    :text => b is :text | :one_of(_)
+    :one_of(choices) => b is :text or any choice in choices { has_type(:text(choice), b) }
     :number => b is :number
     :boolean => b is :boolean
     :version => b is :version
@@ -19,7 +21,7 @@ pub spec fn is_typed_test(test: Test, attributes: [Attribute]) -> Bool {
     :compare(:attribute(a), comparison, :attribute(b)) => {
       a < attributes.size
         and b < attributes.size
-        and hold_the_same_values(attributes[a].kind, attributes[b].kind)
+        and can_be_equal(attributes[a].kind, attributes[b].kind)
         and can_compare(attributes[a].kind, comparison)
     }
     :compare(:attribute(at), comparison, :literal(value))
