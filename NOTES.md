@@ -10,8 +10,6 @@
 - **Should one bad inventory row stop the run?** Here it does, and nothing is selected. Skipping the
   row, or treating its value as missing, would hide a broken export. So "enlarging the inventory
   never changes who is picked" is about inventories that are accepted.
-- **Should two `one of` attributes with different lists be comparable?** Here they are, as text. So
-  if the lists share no value, `region != tier` is accepted, and is true wherever both are reported.
 
 ## Rules that must always hold
 1. Raising a wave's percentage only ever adds devices to it, and drops nobody from the rollout.
@@ -27,7 +25,8 @@
   in any case.
 - Only an empty or blank cell is missing. In a `text` column, `N/A` and `null` are ordinary values,
   so use `one of` where an export might write those.
-- A `one of` attribute can be compared with a `text` attribute, or with another `one of`.
+- A `one of` attribute can be compared with a `text` attribute, or with another `one of` whose list
+  shares a value with its own.
 - A condition can't compare with empty text, or text that starts or ends with a space, since no cell
   could match it.
 - An id can't have a control character or a mark that changes the direction of text.

@@ -238,19 +238,20 @@ fn Checker.compare(self, left: Token, comparison: Comparison, right: Token) -> T
     )
   }
 
+  if left.kind == :name and right.kind == :name {
+    other = @attributes[@attribute(right)]
+    if not attribute.kind.compares_with(other.kind) {
+      fail mistake_at(right, "{describe(attribute)}, but {describe(other)}")
+    }
+  }
+
   :compare(@operand(left, attribute), comparison, @operand(right, attribute))
 }
 
-// Checks one side of a comparison against the type of the attribute that's being compared.
+// Resolves one side of a comparison. A literal takes the type of the attribute on the other side.
 fn Checker.operand(self, token: Token, subject: Attribute) -> Operand {
   if token.kind != :name { return :literal(literal(token, subject)) }
-
-  at = @attribute(token)
-  if not subject.kind.compares_with(@attributes[at].kind) {
-    fail mistake_at(token, "{describe(subject)}, but {describe(@attributes[at])}")
-  }
-
-  :attribute(at)
+  :attribute(@attribute(token))
 }
 
 fn Checker.is_among(edit self, subject: Token, items: [Token]) -> Test {

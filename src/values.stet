@@ -53,7 +53,9 @@ pub fn Type.describe(self) -> Text {
 // Text has no order, so that nobody compares "1.10" with "1.9" by their spelling.
 pub fn Type.is_ordered(self) -> Bool { self is :number | :version }
 
+// Two lists have to share a value, or else `!=` would be true of every device that reports both.
 pub fn Type.compares_with(self, other: Type) -> Bool {
+  if self is :one_of(choices) and other is :one_of(others) { return choices.has_any(others) }
   self == other or (self is :text | :one_of(_) and other is :text | :one_of(_))
 }
 

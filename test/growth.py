@@ -43,8 +43,8 @@ def long_list_of_choices(size):
 
 
 def long_condition(size):
-    condition = " or ".join(f'id == "{name}"' for name in names(size))
-    return f"wave a: 50% where {condition}", ["id", "a"]
+    condition = " or ".join(f'site == "{name}"' for name in names(size))
+    return f"attribute site: one of {listed(size)} wave a: 50% where {condition}", ["id,site", "a,"]
 
 
 def many_attributes(size):
