@@ -20,6 +20,7 @@ test "a bad token is refused where it starts" {
     ("a && b", 2, "write `and` to require both conditions"),
     ("a == 'b'", 5, "text goes in double quotes"),
     ("a # note\r and b", 8, "end a line with LF or CR LF"),
+    ("a # note\u{2028} and b", 8, "end a line with LF or CR LF"),
     ("a ≥ 1", 2, "this character isn't part of the language"),
     ("a == \"b\n\"", 5, "this text has no closing quote"),
     (`"a\n"`, 2, "a backslash can only come before a quote or a backslash"),
