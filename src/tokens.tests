@@ -33,3 +33,26 @@ test "a bad token is refused where it starts" {
 
   panic("{source} was accepted")
 }
+
+// Unicode's mandatory line breaks (UAX #14), which an editor may show as the end of a line.
+const line_breaks = "\n\u{b}\u{c}\r\u{85}\u{2028}\u{2029}"
+
+// Returns the words that count, or none if the file is refused.
+fn words(source: Str) -> Text? {
+  tokens = split(source) catch _ { return none }
+  tokens.map(token => token.text).join("")
+}
+
+test "a comment runs to the end of what looks like its line, and no further" {
+  for code in 0..0x3100 {
+    character = Char.of(u32(code)) else panic("the surrogates come later")
+    found = words("a # note{character}b\nc")
+    if character == '\n' {
+      expect found == "abc"
+    } else if line_breaks.char_list().has(character) {
+      expect found is none
+    } else {
+      expect found == "ac"
+    }
+  }
+}
