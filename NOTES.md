@@ -34,7 +34,8 @@
 - A name has ASCII letters, digits, `_` and `-`, starts with a letter or `_`, and isn't a keyword.
   Attributes and `let`s share one set of names, and waves have their own.
 - A rollout file needs at least one wave, and a list at least one value.
-- Lines end with LF or CR LF. A lone CR is refused.
+- Lines end with LF or CR LF. A lone CR is refused, and in a rollout file so is any other line break,
+  such as a form feed or U+2028.
 - Parentheses and `not` may nest 255 deep, so that no file can overflow the stack.
 - A number is within about ±9 trillion, and is refused rather than rounded.
 - A version has no leading `v`, and any `+build` part is ignored. `2.4.0-rc.1` is below `2.4.0`.

@@ -1,5 +1,6 @@
 // Splits a rollout file into tokens. Line breaks are just whitespace, and # starts a comment.
 import scan
+import unicode
 import ./mistakes { Mistake, Span }
 
 // A numeral is a number or a version. The checker tells which, from what it's compared with.
@@ -25,7 +26,7 @@ const numeral_characters =
 
 // The last token is always :end. It sits just after the one before, where something may be missing.
 pub fn split(source: Str) -> List<Token> {
-  refuse_lone_returns(source)
+  refuse_other_line_breaks(source)
 
   var input = scan.new(source, scan.Comments { line: "#" }), tokens = List<Token>()
   while input.skip_to_token() is some(first) {
@@ -43,12 +44,14 @@ pub fn split(source: Str) -> List<Token> {
   tokens
 }
 
-// An editor may show a lone CR as a line break, though a comment would run on past it and swallow
-// what looks like the next line of a condition.
-fn refuse_lone_returns(source: Str) {
-  for at, byte in source.bytes {
-    if byte == '\r' and source.get(at + 1) != '\n' {
-      fail Mistake(Span { start: at, end: at + 1 }, "end a line with LF or CR LF")
+// An editor may show one of these as a line break, though a comment would run on past it and
+// swallow what looks like the next line of a condition.
+fn refuse_other_line_breaks(source: Str) {
+  for (start, character) in unicode.char_indices(source) {
+    end = start + character.utf8_size()
+    if character is '\u{b}' | '\u{c}' | '\u{85}' | '\u{2028}' | '\u{2029}'
+        or (character == '\r' and source.get(end) != '\n') {
+      fail Mistake(Span { start, end }, "end a line with LF or CR LF")
     }
   }
 }
