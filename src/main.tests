@@ -95,6 +95,14 @@ test "a rule for devices outside a region never picks one with no region" with s
   })
 }
 
+test "a region with nothing visible in it wasn't reported" with scenarios {
+  with_tool(() => {
+    write_file("plan", `release "r" attribute region: text wave outside: 100% where region != "eu"`)
+    expect run_command("run plan -", input: "id,region\na,\u{0}\u{0}\nb,\u{200b}\nc,us\n")
+      == printed("wave,id\noutside,c")
+  })
+}
+
 test "summary counts each wave's devices" with scenarios {
   with_tool(() => {
     expect run_command("summary plan fleet") == printed("""
