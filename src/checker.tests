@@ -50,6 +50,7 @@ test "a type mistake is pointed out" {
     ("batery > 1", "batery: `batery` isn't declared above"),
     (`model != ""`, "\"\": an empty cell is missing, so use `is missing`"),
     ("model != \"\u{a0}a\"", "\"\u{a0}a\": no value starts or ends with a space"),
+    ("model != \"\u{200b}\"", "\"\u{200b}\": an empty cell is missing, so use `is missing`"),
     (`model != "a "`, "\"a \": no value starts or ends with a space"),
   )
 

@@ -22,6 +22,24 @@ test "an empty or blank cell is missing" {
     == [:text("a"), none, none]
 }
 
+// Spaces, controls and characters that have no glyph.
+const unseen =
+  " \t\n\u{a0}\u{3000}\u{0}\u{1a}\u{7f}\u{9f}\u{ad}\u{200b}\u{200e}\u{2060}\u{3164}\u{feff}"
+
+test "a cell is missing just when there's nothing to see in it" (picks: List<u8>) {
+  characters = unseen.char_list()
+  blank = picks.map(pick => "{characters[Int(pick) % characters.size]}").join("")
+  expect read("id,region,battery\na,\"{blank}\",\"{blank}\"", attributes)[0].readings
+    == [:text("a"), none, none]
+  expect flaws("id,region,battery\n\"{blank}\",eu,1") == ["f:2: error: this device has no id"]
+
+  for mark in ["x", "-", "0", "東", "\u{fffd}"] {
+    [device] = read("id,region,battery\na,\"{blank}{mark}{blank}\",", attributes)
+      else panic("there's one row")
+    expect device.readings[1] == :text(unicode.trim("{blank}{mark}{blank}"))
+  }
+}
+
 test "an inventory may have no devices" { expect read("id,region,battery\n", attributes) == [] }
 
 test "every attribute needs a column" {
