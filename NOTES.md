@@ -10,6 +10,9 @@
 - **Should one bad inventory row stop the run?** Here it does, and nothing is selected. Skipping the
   row, or treating its value as missing, would hide a broken export. So "enlarging the inventory
   never changes who is picked" is about inventories that are accepted.
+- **Should `N/A` or `null` in a `text` column count as missing?** Here they're ordinary values, so
+  `region != "eu"` picks a device whose region is `N/A`, as it does `EU`. Declaring the attribute as
+  `one of` refuses both. The alternative is to let a rollout file name its export's placeholders.
 
 ## Rules that must always hold
 1. Raising a wave's percentage only ever adds devices to it, and drops nobody from the rollout.
@@ -23,12 +26,12 @@
 ## Other rules
 - Ids and text are compared exactly, so case matters. Only `true` and `false` in the inventory may be
   in any case.
-- Only an empty or blank cell is missing. In a `text` column, `N/A` and `null` are ordinary values,
-  so use `one of` where an export might write those.
+- A cell is missing if it has only spaces, controls such as NUL, or invisible characters such as a
+  zero-width space. Beside anything visible, only spaces are trimmed.
 - A `one of` attribute can be compared with a `text` attribute, or with another `one of` whose list
   shares a value with its own.
-- A condition can't compare with empty text, or text that starts or ends with a space, since no cell
-  could match it.
+- A condition can't compare with text that would be missing in a cell, or that starts or ends with a
+  space, since no cell could match it.
 - An id can't have a control character or a mark that changes the direction of text.
 - A row with more or fewer cells than the header is refused, and so is a header that repeats a name.
 - A name has ASCII letters, digits, `_` and `-`, starts with a letter or `_`, and isn't a keyword.

@@ -86,7 +86,7 @@ bucket, so percentages are running totals: with one condition, waves of 5%, 25% 
 5%, another 20% and the rest. A second wave of 5% there would take nobody.
 
 **The inventory** is a UTF-8 CSV file, or `-` for standard input. Its header names `id` and every
-declared attribute, and other columns are ignored. Cells are trimmed, and an empty one is missing.
+declared attribute, and other columns are ignored. Cells are trimmed, and a blank one is missing.
 A missing or repeated id, or a value of the wrong type, is reported with its line and stops the run.
 It's held in memory: a million devices with three attributes took 2 seconds and 440 MB to `run`.
 

@@ -1,5 +1,4 @@
 // Resolves a rollout file's names and checks its types. A file with any mistake gives no Rollout.
-import unicode
 import ./conditions { Comparison, Condition, Operand, Test }
 import ./mistakes { Mistake }
 import ./rollouts { Attribute, Definition, Percent, Rollout, Wave }
@@ -153,11 +152,12 @@ fn read_choice(item: Token, earlier: Set<Text>) -> Text {
 
 // The inventory's cells are trimmed, and an empty one is missing, so some texts could never match.
 fn require_reportable(token: Token, text: Str) {
-  if text.is_empty() {
+  reported = values.trim_cell(text)
+  if reported.is_empty() {
     fail mistake_at(token, "an empty cell is missing, so use `is missing`")
   }
 
-  if unicode.trim(text) != text {
+  if reported != text {
     fail mistake_at(token, "no value starts or ends with a space")
   }
 }

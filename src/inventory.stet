@@ -5,6 +5,7 @@ import unicode
 import ./conditions { Readings }
 import ./mistakes
 import ./rollouts { Attribute, Device }
+import ./values
 
 pub data Unusable { flaws: List<Flaw> }
 
@@ -63,7 +64,7 @@ fn Loader.read_rows(edit self, text: Str, attributes: [Attribute]) {
   if not @flaws.is_empty() { return }
 
   while reader.next() {
-    cells = columns.map(column => unicode.trim(reader.row[column]))
+    cells = columns.map(column => values.trim_cell(reader.row[column]))
     @add_device(reader.line, cells, attributes) catch flaw { @flaws.push(flaw) }
   }
 }

@@ -1,4 +1,5 @@
 // The language's types and values. A rollout file and an inventory spell a value in the same way.
+import unicode
 import ./versions { Version }
 
 pub type Number = Decimal(6)
@@ -12,6 +13,17 @@ pub spec fn has_type(value: Value, kind: Type) -> Bool {
     :boolean(_) => kind is :boolean
     :version(_) => kind is :version
   }
+}
+
+// Returns what a cell reports. If there's nothing to see in it, that's empty, and so is missing.
+pub fn trim_cell(cell: Str) -> Str {
+  if unicode.trim_where(cell, is_unseen).is_empty() { "" } else { unicode.trim(cell) }
+}
+
+fn is_unseen(character: Char) -> Bool {
+  character.is_space()
+    or unicode.category(character) == :control
+    or unicode.is_default_ignorable(character)
 }
 
 // Returns none if `text` doesn't spell a value of this type.
