@@ -130,10 +130,10 @@ becomes a device, with its own id and values.
 - No id is listed twice, in one wave or in two.
 - The outcome that `explain` works out for each wave is "taken" just where the device is listed, and
   any other gives a true reason. In `summary`, a wave's count of taken devices is the length of its
-  list, and its five counts add up to the number of devices.
+  list, each other count is of the devices with that reason, and the five add up to the inventory.
 
-The bucket's formula and its even spread, the order of versions, and which of the other four counts
-a device is in are only tested. So is turning any of these results into text.
+The bucket's formula and its even spread, and the order of versions, are only tested. So is turning
+any of these results into text.
 
 **The tests** generate rollout files with chains of `let`s and every kind of condition, and compare
 the lists, the summary and the explanation with a separate model (src/model.tests). They plant type

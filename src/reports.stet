@@ -38,6 +38,15 @@ spec fn Tally.total(self) -> Int {
   @taken + @taken_earlier + @beyond_share + @unknown + @unmatched
 }
 
+// The unmatched devices are whatever is left of the total.
+spec fn Tally.has_reasons(self, rollout: Rollout, devices: [Device], wave: Size) -> Bool {
+  @taken_earlier
+      == devices.count(device => rollout.outcomes(device).get(wave) is some(:taken_earlier(_)))
+    and @beyond_share
+      == devices.count(device => rollout.outcomes(device).get(wave) is some(:beyond_share))
+    and @unknown == devices.count(device => rollout.outcomes(device).get(wave) is some(:unknown))
+}
+
 fn tally(rollout: Rollout, devices: [Device]) -> List<Tally> {
   proved require rollouts.applies_to_all(rollout, devices)
   claim result.size == rollout.waves.size
@@ -48,6 +57,9 @@ fn tally(rollout: Rollout, devices: [Device]) -> List<Tally> {
   // Each wave accounts for every device.
   claim every counts in result { counts.total() == devices.size }
 
+  // A device that's left out is counted under the reason that its explanation gives.
+  claim every at, counts in result { counts.has_reasons(rollout, devices, at) }
+
   var tallies = List.filled(rollout.waves.size, Tally {})
   for done, device in devices {
     invariant every at, counts in tallies {
@@ -55,12 +67,19 @@ fn tally(rollout: Rollout, devices: [Device]) -> List<Tally> {
         and counts.taken == devices[..done].count(seen => rollout.wave_for(seen) == at)
     }
 
+    invariant every at, counts in tallies { counts.has_reasons(rollout, devices[..done], at) }
+
     spec before = tallies
     outcomes = rollout.outcomes(device)
     for at, outcome in outcomes {
       invariant every wave, counts in tallies {
         counts.total() == before[wave].total() + Int(wave < at)
           and counts.taken == before[wave].taken + Int(wave < at and outcomes[wave] is :taken)
+          and counts.taken_earlier
+            == before[wave].taken_earlier + Int(wave < at and outcomes[wave] is :taken_earlier(_))
+          and counts.beyond_share
+            == before[wave].beyond_share + Int(wave < at and outcomes[wave] is :beyond_share)
+          and counts.unknown == before[wave].unknown + Int(wave < at and outcomes[wave] is :unknown)
       }
 
       edit counts = tallies[at]
