@@ -109,9 +109,9 @@ Parsing is only tested, and so is how a number, version, boolean or percentage i
 location of a mistake, that a correct file is accepted, and that the deepest nesting fits the stack.
 
 **Proved of the inventory:** in one that's accepted, no two devices have the same id, and each value
-has its attribute's type. A value is missing just when its cell is empty. Splitting the file into
-cells, trimming them and finding each attribute's column are only tested, and so is that every row
-becomes a device, with its own id and values.
+has its attribute's type. A row that's accepted adds one device, with that row's id and values, and
+a value is missing just when its trimmed cell is empty. Splitting the file into cells, trimming them,
+finding each attribute's column and going through every row are only tested.
 
 **Proved of missing attributes:**
 - A comparison is unknown just when it reads a missing attribute, and a negation just when what it

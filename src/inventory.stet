@@ -71,6 +71,14 @@ fn Loader.read_rows(edit self, text: Str, attributes: [Attribute]) {
 
 // `cells` are in the order of `attributes`, of which the first is the id.
 fn Loader.add_device(edit self, line: Size, cells: [Str], attributes: [Attribute]) {
+  // A row that's accepted becomes one device, with its own id and values, and changes no other.
+  claim if succeeds {
+    @devices.last() is some(device)
+      and @devices == old @devices + [device]
+      and device.id == cells[0]
+      and are_read_from(device.readings, cells, attributes)
+  }
+
   id = cells[0]
   if id.is_empty() { fail Flaw(line, "this device has no id") }
 
@@ -87,16 +95,19 @@ fn Loader.add_device(edit self, line: Size, cells: [Str], attributes: [Attribute
   @devices.push(Device { id, readings: read_cells(line, cells, attributes) })
 }
 
-fn read_cells(line: Size, cells: [Str], attributes: [Attribute]) -> Readings {
-  claim if succeeds { rollouts.fits(result, attributes) }
-
-  // An empty cell is missing, and any other is its own value, so none is ever given a default.
-  claim if succeeds {
-    every at, reading in result {
+// An empty cell is missing, and any other is its own value, so none is ever given a default.
+spec fn are_read_from(readings: Readings, cells: [Str], attributes: [Attribute]) -> Bool {
+  readings.size == attributes.size
+    and readings.size <= cells.size
+    and every at, reading in readings {
       (reading is none) == cells[at].is_empty()
         and (reading is none or reading == attributes[at].kind.parse(cells[at]))
     }
-  }
+}
+
+fn read_cells(line: Size, cells: [Str], attributes: [Attribute]) -> Readings {
+  claim if succeeds { rollouts.fits(result, attributes) }
+  claim if succeeds { are_read_from(result, cells, attributes) }
 
   var readings: Readings = List.filled(attributes.size, none)
   for at, Attribute { name, kind } in attributes {
