@@ -82,5 +82,5 @@ test "an explanation agrees with the model" (plan: Plan, number: u8) {
     })
   }
 
-  expect lines[2..].map(line => Text(line.cut_text("  (").0)) == plan.explanation(unit, verdicts)
+  expect lines[2..] == plan.explanation(unit, verdicts)
 }

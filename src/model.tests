@@ -229,8 +229,7 @@ pub fn Plan.picks(self, units: [Unit]) -> List<List<Text>> {
   picks
 }
 
-// Returns the lines that explain each statement, without the readings that follow a test.
-// `verdicts` has the words for each wave.
+// Returns the lines that explain each statement. `verdicts` has the words for each wave.
 pub fn Plan.explanation(self, unit: Unit, verdicts: [Text]) -> List<Text> {
   var definitions = List<Rule>(), lets = List<Text>(), waves = List<Text>()
   for at, stage in @stages() {
@@ -254,13 +253,37 @@ fn tree(rule: Rule, definitions: [Rule], unit: Unit, indent: Str) -> List<Text> 
     :opposite(inner) => ("not", [inner])
     :outside(field, a, b) => ("not", [:inside(field, a, b)])
     :present(field) => ("not", [:absent(field)])
-    else => (written(rule, definitions.size), [])
+    else => (written(rule, definitions.size) + evidence(rule, unit), [])
   }
 
   truth = expanded(rule, definitions).holds(unit).map(holds => "{holds}") else "unknown"
   var lines: List<Text> = ["  {truth.pad_end(7)}  {indent}{label}"]
   for child in children { lines.append(tree(child, definitions, unit, "{indent}  ")) }
   lines
+}
+
+// Gives the readings that follow a test.
+fn evidence(rule: Rule, unit: Unit) -> Text {
+  fields: List<Field> = match rule {
+    :beta => [:beta]
+    :compare(field, _, _) | :limit_first(_, _, field) | :inside(field, _, _) | :absent(field) => [
+      field,
+    ]
+    :with_partner(field, _) => [field, field.partner()]
+    else => return ""
+  }
+
+  "  ({fields.map(field => "{field.name} is {field.shown(unit.rank(field))}").join(", ")})"
+}
+
+// A value is shown in one way, however its cell spelled it.
+fn Field.shown(self, reported: Rank?) -> Text {
+  rank = reported else return "missing"
+  match self {
+    :reserve => Field.battery.literal(rank)
+    :installed | :floor => ["1.9.0", "1.10.0-rc.1", "1.10.0"][rank]
+    else => @literal(rank)
+  }
 }
 
 // Lists the parts of a run of `and`s, or of `or`s.
