@@ -13,6 +13,15 @@
 - **Should `N/A` or `null` in a `text` column count as missing?** Here they're ordinary values, so
   `region != "eu"` picks a device whose region is `N/A`, as it does `EU`. Declaring the attribute as
   `one of` refuses both. The alternative is to let a rollout file name its export's placeholders.
+- **Should the inventory have to end with a line break?** Here it needn't, as CSV allows. So an
+  export that's cut off in its last cell is accepted, and `eu` cut to `e` is picked by
+  `region != "eu"`. Requiring one would catch that, but would refuse the files of tools that leave
+  it out.
+- **Should a row that repeats the header be refused?** Here it isn't. If every attribute is `text`,
+  two exports that are joined by `cat` give a device called `id`, which a wave can take.
+- **Should a condition be allowed to name a `+build`?** Here it's ignored, as in Semantic
+  Versioning, so `installed == 2.4.0+a` picks a device on `2.4.0+b`. The alternative is to refuse it
+  there.
 
 ## Rules that must always hold
 1. Raising a wave's percentage only ever adds devices to it, and drops nobody from the rollout.
@@ -24,8 +33,8 @@
 6. The explanation of a device, and the summary's counts, agree with the list.
 
 ## Other rules
-- Ids and text are compared exactly, so case matters. Only `true` and `false` in the inventory may be
-  in any case.
+- Ids and text are compared exactly, so case matters. Only `true` and `false` in the inventory may
+  be in any case.
 - A cell is missing if it has only spaces, controls such as NUL, or invisible characters such as a
   zero-width space. Beside anything visible, only spaces are trimmed.
 - A `one of` attribute can be compared with a `text` attribute, or with another `one of` whose list
@@ -37,11 +46,18 @@
 - A name has ASCII letters, digits, `_` and `-`, starts with a letter or `_`, and isn't a keyword.
   Attributes and `let`s share one set of names, and waves have their own.
 - A rollout file needs at least one wave, and a list at least one value.
-- Lines end with LF or CR LF. A lone CR is refused, and in a rollout file so is any other line break,
-  such as a form feed or U+2028.
+- Lines end with LF or CR LF. A lone CR is refused, and in a rollout file so is any other line
+  break, such as a form feed or U+2028.
 - Parentheses and `not` may nest 255 deep, so that no file can overflow the stack.
-- A number is within about ±9 trillion, and is refused rather than rounded.
+- A number is within about ±9 trillion, and is refused rather than rounded. It may have an exponent,
+  as in `1e3`.
 - A version has no leading `v`, and any `+build` part is ignored. `2.4.0-rc.1` is below `2.4.0`.
+  Each of its numbers is below 2^63.
 - Waves are listed in the file's order, and each wave's ids in byte order.
-- Only the first syntax error is reported. Other mistakes are reported together, up to 20, with one
-  for each bad comparison or row. The inventory isn't read until the rollout file has none.
+- If `--wave` is given twice, the last one counts.
+- Only one syntax error is reported, and a stray character or unclosed text comes before any other.
+  Other mistakes are reported together, up to 20, with one for each bad comparison or row. The
+  inventory isn't read until the rollout file has none, nor past a row that isn't valid CSV or has
+  the wrong number of cells.
+- An error names at most ten of an attribute's choices, and a message over 400 bytes loses its
+  middle.

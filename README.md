@@ -40,7 +40,8 @@ condition for one device, as in:
       unknown    region != "eu"  (region is missing)
 
 The exit code is 1 for a mistake in either file, 2 for a wrong command line, an unknown wave or
-device, or a file that can't be read, and 3 if output was lost. With 1 or 2, nothing is selected.
+device, or a file that can't be read as UTF-8, and 3 if output was lost. With 1 or 2, nothing is
+selected. A closed pipe, as with `| head`, ends it quietly with 141.
 
 ## The language
 
@@ -97,7 +98,8 @@ counts that are then printed. They're about runs that finish.
 
 **Proved of the rollout file:**
 - A file that's accepted is well typed. Every name is declared once, above its use. A comparison or
-  a list has only values of its attribute's type, and only numbers and versions are ordered.
+  a list has only values of its attribute's type, and only numbers and versions are ordered. Two
+  `one of` attributes that are compared have a value in common.
 - The rollout that's run has each statement of the file, with the same conditions, so no mistake is
   skipped or replaced.
 - No command ever compares values of two types, and evaluating a condition can't crash, except by
@@ -110,8 +112,11 @@ location of a mistake, that a correct file is accepted, and that the deepest nes
 
 **Proved of the inventory:** in one that's accepted, no two devices have the same id, and each value
 has its attribute's type. A row that's accepted adds one device, with that row's id and values, and
-a value is missing just when its trimmed cell is empty. Splitting the file into cells, trimming them,
-finding each attribute's column and going through every row are only tested.
+a value is missing just when its trimmed cell is empty. Splitting the file into cells, trimming
+them, telling which are blank, finding each column and going through every row are only tested.
+
+**Proved of errors in either file:** the message that's kept for each is at most 400 bytes, however
+long the input that it quotes.
 
 **Proved of missing attributes:**
 - A comparison is unknown just when it reads a missing attribute, and a negation just when what it
@@ -138,7 +143,8 @@ any of these results into text.
 **The tests** generate rollout files with chains of `let`s and every kind of condition, and compare
 the lists, the summary and the explanation with a separate model (src/model.tests). They plant type
 mistakes in those files and check each location, read generated inventories back, and check versions
-and buckets against models too. test/large.py runs the built program on 200,000 devices.
+and buckets against models too. test/large.py runs the built program on 200,000 devices, and
+test/growth.py checks that its time grows in step with long lists of choices, attributes and waves.
 
 **Checked at run time:** outside the evaluation of conditions, the program isn't proved free of
 crashes. An index or a sum that went out of range there would stop it.
