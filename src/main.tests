@@ -103,6 +103,50 @@ test "a region with nothing visible in it wasn't reported" with scenarios {
   })
 }
 
+test "a region that's exported as a placeholder wasn't reported" with scenarios {
+  with_tool(() => {
+    write_file(
+      "plan",
+      """
+        release "fw-3"
+        attribute region: text missing as ["N/A", "null"]
+        attribute site: text
+        attribute battery: number missing as ["-1", "N/A"]
+        attribute installed: version
+        wave abroad: 100% where region != "eu" and battery < 90 and installed == 2.4.0
+        wave silent: 100% where region is missing or battery is missing or site is missing
+        """,
+    )
+    write_file(
+      "fleet",
+      """
+        id,region,site,battery,installed
+        a,us,N/A,50,2.4.0+b7
+        b,N/A,x,50,2.4
+        c, null ,x,50,2.4
+        d,n/a,x,50,2.4
+        e,us,x,-1,2.4
+        f,us,x,-1.0,2.4
+        g,us,x,N/A,2.4
+        h,eu,N/A,50,2.4
+        id,us,site,50,2.4
+
+        """,
+    )
+    expect run_command("run plan fleet") == printed("""
+      wave,id
+      abroad,a
+      abroad,d
+      abroad,f
+      abroad,id
+      silent,b
+      silent,c
+      silent,e
+      silent,g
+      """)
+  })
+}
+
 test "summary counts each wave's devices" with scenarios {
   with_tool(() => {
     expect run_command("summary plan fleet") == printed("""
