@@ -1,3 +1,4 @@
+import ./checker
 import ./values { Number }
 
 const attributes: List<Attribute> = [
@@ -125,6 +126,25 @@ test "each row is read as it's written, unless its id is empty or taken" (rows: 
 
   expect read(file_of(good), attributes) == good.map(row => row.device())
   expect flaws(file_of(rows)).map(flaw => Text(flaw.cut_text(": error").0)) == bad_lines
+}
+
+test "a cell is missing just when it's blank or one of its own attribute's placeholders" (
+  row: Row,
+  listed: (Word, Word),
+) {
+  words = [listed.0, listed.1].filter(word => word != :empty)
+  if row.id == :empty or words.is_empty() { return }
+
+  quoted = words.map(word => "\"{word.text.replace("\"", "\\\"")}\"")
+  rollout = checker.compile("""
+    release "r"
+    attribute region: text missing as [{quoted.join(", ")}]
+    attribute battery: number
+    wave a: 5% where true
+    """)
+
+  blanked = Row { ..row, region: if words.has(row.region) { :empty } else { row.region } }
+  expect read(file_of([row]), rollout.attributes) == [blanked.device()]
 }
 
 test "a device that reports nothing is kept, however many attributes there are" {

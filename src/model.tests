@@ -19,11 +19,37 @@ pub table Field | declared: Str                 | values: Str               | is
   enrolled      | "boolean"                     | "false true"              | false
 }
 
+// What the export writes for a gap, if it doesn't leave the cell blank. Some of these are another
+// spelling of one of the attribute's values, and some are how its partner spells a value.
+table placeholders(field: Field) -> Str {
+  :region    => "N/A"
+  :home      => "null EU"
+  :battery   => "-1 9.0 N/A"
+  :reserve   => "9"
+  :installed => "1.9.0 unknown"
+  :floor     => "1.10"
+  :beta      => "FALSE"
+  :enrolled  => ""
+}
+
 const symbols: List<Text> = ["==", "!=", "<", "<=", ">", ">="]
 
 fn Field.partner(self) -> Field { Field.all[Int(self) ^ 1] }
 fn Field.fit(self, rank: Rank) -> Int { rank % @values.words().count() }
 fn Field.literal(self, rank: Rank) -> Text { @values.words().list()[@fit(rank)] }
+
+fn Field.declaration(self) -> Text {
+  quoted = placeholders(self).words().map(word => "\"{word}\"")
+  ending = if quoted.is_empty() { "" } else { " missing as [{quoted.join(", ")}]" }
+  "attribute {@name}: {@declared}{ending}"
+}
+
+// Units differ in how their gaps are written, which makes no difference to any answer.
+fn Unit.cell(self, field: Field) -> Text {
+  if @rank(field) is some(rank) { return field.literal(rank) }
+  gaps = placeholders(field).words().list()
+  gaps.get(bucket(field.name, @id) % (gaps.size + 1)) else ""
+}
 
 // An attribute that has no order gets `==` or `!=` in place of the other relations.
 fn Field.allowed(self, relation: Relation) -> Int {
@@ -89,10 +115,7 @@ pub fn inventory_text(units: [Unit]) -> Text {
   columns = Field.all.reversed()
   var text = "{columns.map(field => Text(field.name)).join(",")},id\n"
   for unit in units {
-    for field in columns {
-      text.add("{unit.rank(field).map(rank => field.literal(rank)) else ""},")
-    }
-
+    for field in columns { text.add("{unit.cell(field)},") }
     text.add("{unit.id}\n")
   }
 
@@ -108,7 +131,7 @@ fn Plan.stages(self) -> List<Stage> {
 
 pub fn Plan.text(self) -> Text {
   var text = "release \"model\"", defined = 0
-  for field in Field.all { text.add("\nattribute {field.name}: {field.declared}") }
+  for field in Field.all { text.add("\n{field.declaration()}") }
   for at, stage in @stages() {
     for body in stage.definitions {
       text.add("\nlet d{defined} = {written(body.rule(), defined)}")
@@ -300,4 +323,10 @@ test "the fleet has every pair of values and gaps" {
   pairs =
     Set.of(fleet().map(unit => (unit.rank(field) else -1, unit.rank(field.partner()) else -1)))
   expect pairs.size == (field.values.words().count() + 1).pow(2)
+}
+
+test "the fleet has every way of writing a gap" {
+  field = each(Field.all)
+  gaps = fleet().filter(unit => unit.rank(field) is none).map(unit => unit.cell(field))
+  expect Set.of(gaps).size == placeholders(field).words().count() + 1
 }
