@@ -10,9 +10,6 @@
 - **Should one bad inventory row stop the run?** Here it does, and nothing is selected. Skipping the
   row, or treating its value as missing, would hide a broken export. So "enlarging the inventory
   never changes who is picked" is about inventories that are accepted.
-- **Should `N/A` or `null` in a `text` column count as missing?** Here they're ordinary values, so
-  `region != "eu"` picks a device whose region is `N/A`, as it does `EU`. Declaring the attribute as
-  `one of` refuses both. The alternative is to let a rollout file name its export's placeholders.
 - **Should the inventory have to end with a line break?** Here it needn't, as CSV allows. So an
   export that's cut off in its last cell is accepted, and `eu` cut to `e` is picked by
   `region != "eu"`. Requiring one would catch that, but would refuse the files of tools that leave
@@ -31,12 +28,14 @@
 4. A type mistake is rejected, with its location, before anything is selected.
 5. No device is listed twice, in one wave or in two, or is in a wave whose condition it doesn't meet.
 6. The explanation of a device, and the summary's counts, agree with the list.
+7. A declared placeholder gives the same answers as a blank cell.
 
 ## Other rules
 - Ids and text are compared exactly, so case matters. Only `true` and `false` in the inventory may
   be in any case.
 - A cell is missing if it has only spaces, controls such as NUL, or invisible characters such as a
   zero-width space. Beside anything visible, only spaces are trimmed.
+- A placeholder may be listed twice, though a choice may not.
 - A `one of` attribute can be compared with a `text` attribute, or with another `one of` whose list
   shares a value with its own.
 - A condition can't compare with text that would be missing in a cell, or that starts or ends with a

@@ -51,6 +51,7 @@ Line breaks are just whitespace, and `#` starts a comment.
 | Statement | Meaning |
 |-|-|
 | `attribute NAME: TYPE` | A column of the inventory. `id` is built in, and is text. |
+| `attribute NAME: TYPE missing as ["N/A"]` | The same, with the placeholders that its export writes. |
 | `let NAME = CONDITION` | A name for a condition. |
 | `wave NAME: 2.5% where CONDITION` | The next wave. Its percentage is from 0 to 100, in steps of 0.01. |
 
@@ -75,6 +76,12 @@ Line breaks are just whitespace, and `#` starts a comment.
 `false and unknown` is false, `true or unknown` is true, and any other mix with unknown is unknown.
 A wave only takes a device if its condition is true. To include devices that didn't report, say so:
 `region != "eu" or region is missing`.
+
+**Placeholders.** If an export writes something for an unreported value, declare it, in quotes
+whatever the type: `attribute battery: number missing as ["-1", "N/A"]`. A cell of that attribute
+whose trimmed text is exactly one of them is missing, as a blank one is. So `-1.0` and `n/a` aren't,
+and nothing is a placeholder unless it's declared. A placeholder can't be blank, start or end with a
+space, or be a choice of its `one of`.
 
 **Percentages.** Each device has a bucket from 0.00 to 99.99, and a wave of 25% reaches the matching
 devices whose bucket is below 25. That's about a quarter of them, and not an exact count, which
@@ -112,8 +119,9 @@ location of a mistake, that a correct file is accepted, and that the deepest nes
 
 **Proved of the inventory:** in one that's accepted, no two devices have the same id, and each value
 has its attribute's type. A row that's accepted adds one device, with that row's id and values, and
-a value is missing just when its trimmed cell is empty. Splitting the file into cells, trimming
-them, telling which are blank, finding each column and going through every row are only tested.
+a value is missing just when its trimmed cell is empty or is a placeholder of its attribute.
+Splitting the file into cells, trimming them, telling which are blank, finding each column and going
+through every row are only tested.
 
 **Proved of errors in either file:** the message that's kept for each is at most 400 bytes, however
 long the input that it quotes.

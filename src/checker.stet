@@ -90,10 +90,11 @@ fn Checker.statement(edit self, statement: Statement) {
   }
 
   match statement {
-    :attribute(name, declared) => {
+    :attribute(name, declared, listed) => {
       kind = @declared_type(declared)
+      placeholders = @placeholders(listed, kind)
       @bind(name, :attribute(@attributes.size))
-      @attributes.push(Attribute { name: name.text, kind })
+      @attributes.push(Attribute { name: name.text, kind, placeholders })
     }
     :definition(name, expression) => {
       condition = @condition(expression)  // The name isn't bound yet, so there can be no cycle.
@@ -148,6 +149,34 @@ fn read_choice(item: Token, earlier: Set<Text>) -> Text {
   require_reportable(item, choice)
   if earlier.has(choice) { fail mistake_at(item, "{item.text} is listed twice") }
   choice
+}
+
+// Placeholders are text whatever the type, since a cell is matched before it's read as a value.
+fn Checker.placeholders(edit self, items: [Token], kind: Type) -> Set<Text> {
+  claim @only_adds_mistakes(old self)
+  claim if @mistakes.is_empty() { has_texts(result, items) and keeps_choices(result, kind) }
+
+  var placeholders = Set<Text>()
+  for item in items {
+    placeholders.add(read_placeholder(item, kind)) catch mistake { @mistakes.push(mistake) }
+  }
+
+  placeholders
+}
+
+fn read_placeholder(item: Token, kind: Type) -> Text {
+  :string(text) = item.kind else fail mistake_at(item, "a placeholder is text in double quotes")
+  trimmed = values.trim_cell(text)
+  if trimmed.is_empty() { fail mistake_at(item, "a blank cell is already missing") }
+  if trimmed != text {
+    fail mistake_at(item, "a placeholder can't start or end with a space")
+  }
+
+  if kind is :one_of(choices) and choices.has(text) {
+    fail mistake_at(item, "{item.text} can't be both a choice and a placeholder")
+  }
+
+  text
 }
 
 // The inventory's cells are trimmed, and an empty one is missing, so some texts could never match.

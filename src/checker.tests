@@ -80,6 +80,34 @@ test "a mistake in a declaration is pointed out" {
   expect refusals("") == [`"r": this release has no waves`]
 }
 
+test "a mistake in a placeholder is pointed out, whatever the type" {
+  kind = each("text", "number", "boolean", "version", `one of ["x"]`)
+  (item, message) = each(
+    ("null", "a placeholder is text in double quotes"),
+    ("-1", "a placeholder is text in double quotes"),
+    ("false", "a placeholder is text in double quotes"),
+    (`""`, "a blank cell is already missing"),
+    ("\" \u{200b}\"", "a blank cell is already missing"),
+    (`"N/A "`, "a placeholder can't start or end with a space"),
+    ("\"\u{a0}N/A\"", "a placeholder can't start or end with a space"),
+  )
+
+  expect refusals("attribute a: {kind} missing as [\"?\", {item}] wave last: 5% where true")
+    == ["{item}: {message}"]
+}
+
+test "a choice can't be a placeholder too" {
+  source = `release "r" attribute a: one of ["EU", "NA"] missing as ["na", "NA"]`
+  expect compile("{source} wave a: 5% where true") fails Rejected { mistakes: [mistake] }
+    and mistake.span.start == source.size - `"NA"]`.size
+    and mistake.message == `"NA" can't be both a choice and a placeholder`
+}
+
+test "`as` is still a name" {
+  found = refusals(`attribute as: text missing as ["as"] wave as: 5% where as is missing`)
+  expect found.is_empty()
+}
+
 test "a name may start with an underscore, and waves have their own names" {
   expect refusals("let _Ready-2 = true wave battery: 5% where _Ready-2").is_empty()
   expect refusals("wave a: 5% where true let a = true").is_empty()

@@ -95,12 +95,13 @@ fn Loader.add_device(edit self, line: Size, cells: [Str], attributes: [Attribute
   @devices.push(Device { id, readings: read_cells(line, cells, attributes) })
 }
 
-// An empty cell is missing, and any other is its own value, so none is ever given a default.
+// An empty cell is missing, and so is one of its attribute's placeholders. Any other is its own
+// value, so none is ever given a default.
 spec fn are_read_from(readings: Readings, cells: [Str], attributes: [Attribute]) -> Bool {
   readings.size == attributes.size
     and readings.size <= cells.size
     and every at, reading in readings {
-      (reading is none) == cells[at].is_empty()
+      (reading is none) == (cells[at].is_empty() or attributes[at].placeholders.has(cells[at]))
         and (reading is none or reading == attributes[at].kind.parse(cells[at]))
     }
 }
@@ -110,9 +111,9 @@ fn read_cells(line: Size, cells: [Str], attributes: [Attribute]) -> Readings {
   claim if succeeds { are_read_from(result, cells, attributes) }
 
   var readings: Readings = List.filled(attributes.size, none)
-  for at, Attribute { name, kind } in attributes {
+  for at, Attribute { name, kind, placeholders } in attributes {
     cell = cells[at]
-    if cell.is_empty() { continue }
+    if cell.is_empty() or placeholders.has(cell) { continue }
     readings[at] =
       kind.parse(cell) else fail Flaw(line, "`{name}` is {kind.describe()}, but \"{cell}\" isn't")
   }

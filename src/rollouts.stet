@@ -11,7 +11,9 @@ pub type Percent = Hundredths where 0 <= it <= 100
 // A device's place in the queue for one release. A wave of 5% reaches the buckets below 5.00.
 pub type Bucket = Hundredths where 0 <= it < 100
 
-pub data Attribute { name: Text, kind: Type }
+// A placeholder is what the export writes in the attribute's column if nothing was reported.
+pub data Attribute { name: Text, kind: Type, placeholders: Set<Text> = Set() }
+
 pub data Definition { name: Text, condition: Condition }
 pub data Wave { name: Text, condition: Condition, share: Percent }
 

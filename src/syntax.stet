@@ -7,7 +7,7 @@ import ./values { Type }
 pub data Program { release: Token, statements: List<Statement> }
 
 pub type Statement =
-  | attribute(name: Token, Declared)
+  | attribute(name: Token, Declared, placeholders: List<Token>)
   | definition(name: Token, Expression)
   | wave(name: Token, share: Token, Expression)
 
@@ -49,7 +49,7 @@ fn Parser.statement(edit self) -> Statement {
   if @eat("attribute") {
     name = @name()
     @require_next(":")
-    :attribute(name, @declared_type())
+    :attribute(name, @declared_type(), @placeholders())
   } else if @eat("let") {
     name = @name()
     @require_next("=")
@@ -79,6 +79,13 @@ fn Parser.declared_type(edit self) -> Declared {
 
   @require_next("of")
   :one_of(@list())
+}
+
+// `as` isn't a keyword either.
+fn Parser.placeholders(edit self) -> List<Token> {
+  if not @eat("missing") { return [] }
+  @require_next("as")
+  @list()
 }
 
 fn Parser.disjunction(edit self) -> Expression {

@@ -40,14 +40,17 @@ test "each kind of statement" {
   program = parse("""
     release "fw"
     attribute version: version
-    attribute region: one of ["eu", "us"]
+    attribute region: one of ["eu", "us"] missing as ["N/A"]
     wave canary: 0.5%
       where true
     """)
 
   expect program.release.kind == :string("fw")
-  expect program.statements
-    is [:attribute(_, :plain(:version)), :attribute(_, :one_of([_, _])), :wave(_, _, :alone(_))]
+  expect program.statements is [
+    :attribute(_, :plain(:version), []),
+    :attribute(_, :one_of([_, _]), [_]),
+    :wave(_, _, :alone(_)),
+  ]
 }
 
 test "a file begins with its release" {
@@ -71,6 +74,8 @@ test "a mistake in the syntax says what was expected" {
         + " but found the keyword `missing`",
     ),
     ("let a = b in []", "]: expected a value, but found `]`"),
+    ("attribute a: text missing as []", "]: expected a value, but found `]`"),
+    ("attribute a: text missing [1]", "[: expected `as`, but found `[`"),
     ("let a = b in [1 2]", "2: expected `,` or `]`, but found `2`"),
     ("let a = 1 < b < 3", "<: expected `attribute`, `let` or `wave`, but found `<`"),
     ("let a = b \"or\" c", "\"or\": expected `attribute`, `let` or `wave`, but found `\"or\"`"),

@@ -13,17 +13,20 @@ spec fn translates_file(
     else return attributes is [only]
       and only.name == "id"
       and only.kind is :text
+      and only.placeholders.is_empty()
       and definitions.is_empty()
       and waves.is_empty()
 
   above = statements[..statements.size - 1]
   match last {
-    :attribute(name, declared) => {
+    :attribute(name, declared, listed) => {
       attribute = attributes.last() else return false
       others = attributes[..attributes.size - 1]
       attribute.name == name.text
         and is_unused(name.text, others, definitions)
         and translates_type(declared, attribute.kind)
+        and has_texts(attribute.placeholders, listed)
+        and keeps_choices(attribute.placeholders, attribute.kind)
         and translates_file(above, others, definitions, waves)
     }
     :definition(name, expression) => {
@@ -55,13 +58,23 @@ spec fn translates_type(declared: Declared, kind: Type) -> Bool {
   match declared {
     :plain(written) => kind == written
     :one_of(items) => {
-      kind is :one_of(choices)
-        and choices.size == items.size
-        and (every item in items { item.kind is :string(text) and choices.has(text) })
-        and every choice in choices {
-          any item in items { item.kind is :string(text) and text == choice }
-        }
+      kind is :one_of(choices) and choices.size == items.size and has_texts(choices, items)
     }
+  }
+}
+
+// Says that each item is quoted text, and that the set has just those texts.
+spec fn has_texts(texts: Set<Text>, items: [Token]) -> Bool {
+  (every item in items { item.kind is :string(written) and texts.has(written) })
+    and every text in texts {
+      any item in items { item.kind is :string(written) and written == text }
+    }
+}
+
+// Says that no choice of a `one of` would be taken for missing.
+spec fn keeps_choices(placeholders: Set<Text>, kind: Type) -> Bool {
+  if kind is :one_of(choices) {
+    every placeholder in placeholders { not choices.has(placeholder) }
   }
 }
 

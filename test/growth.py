@@ -32,6 +32,13 @@ def many_choices(size):
     return statements, ["id,site", *(f"{name},{name}" for name in names(size))]
 
 
+def many_placeholders(size):
+    choices = listed(size).replace("name", "site")
+    declaration = f"attribute site: one of {choices} missing as {listed(size)}"
+    rows = ["id,site", *(f"{name},{name}" for name in names(size))]
+    return f"{declaration} wave a: 50% where true", rows
+
+
 def long_list(size):
     statements = f"wave a: 50% where id in {listed(size)}"
     return statements, ["id", *names(size)]
@@ -59,6 +66,7 @@ def many_definitions_and_waves(size):
 
 SHAPES = [
     many_choices,
+    many_placeholders,
     long_list,
     long_list_of_choices,
     long_condition,
