@@ -81,7 +81,8 @@ A wave only takes a device if its condition is true. To include devices that did
 whatever the type: `attribute battery: number missing as ["-1", "N/A"]`. A cell of that attribute
 whose trimmed text is exactly one of them is missing, as a blank one is. So `-1.0` and `n/a` aren't,
 and nothing is a placeholder unless it's declared. A placeholder can't be blank, start or end with a
-space, or be a choice of its `one of`.
+space, or be a choice of its `one of`. Comparing a `text` attribute with its own placeholder is a
+mistake too, so write `is missing`.
 
 **Percentages.** Each device has a bucket from 0.00 to 99.99, and a wave of 25% reaches the matching
 devices whose bucket is below 25. That's about a quarter of them, and not an exact count, which
@@ -106,7 +107,8 @@ counts that are then printed. They're about runs that finish.
 **Proved of the rollout file:**
 - A file that's accepted is well typed. Every name is declared once, above its use. A comparison or
   a list has only values of its attribute's type, and only numbers and versions are ordered. Two
-  `one of` attributes that are compared have a value in common.
+  `one of` attributes that are compared have a value in common. No text is compared with a
+  placeholder of its attribute, and no choice is a placeholder too.
 - The rollout that's run has each statement of the file, with the same conditions, so no mistake is
   skipped or replaced.
 - No command ever compares values of two types, and evaluating a condition can't crash, except by

@@ -304,7 +304,7 @@ fn Checker.is_among(edit self, subject: Token, items: [Token]) -> Test {
 // Reads a literal as a value of the attribute's type, so 2.10 may be a number or a version.
 fn literal(token: Token, subject: Attribute) -> Value {
   claim if succeeds {
-    values.has_type(result, subject.kind) and spells(token, result)
+    rollouts.can_report(subject, result) and spells(token, result)
   }
 
   if token.kind == :name { fail mistake_at(token, "a list holds values, and not names") }
@@ -312,6 +312,13 @@ fn literal(token: Token, subject: Attribute) -> Value {
   value = match (token.kind, subject.kind) {
     (:string(text), :text | :one_of(_)) => {
       require_reportable(token, text)
+      if subject.placeholders.has(text) {
+        fail mistake_at(
+          token,
+          "{token.text} is a placeholder of `{subject.name}`, so use `is missing`",
+        )
+      }
+
       subject.kind.parse(text)
     }
     (:numeral, :number | :version) | (:keyword, :boolean) => subject.kind.parse(token.text)

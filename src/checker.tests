@@ -103,6 +103,22 @@ test "a choice can't be a placeholder too" {
     and mistake.message == `"NA" can't be both a choice and a placeholder`
 }
 
+const with_placeholders = """
+  attribute site: text missing as ["N/A"]
+  attribute level: number missing as ["-1"]
+  """
+
+test "a comparison with an attribute's own placeholder points to `is missing`" {
+  condition = each(`site == "N/A"`, `"N/A" != site`, `site not in ["eu", "N/A"]`)
+  expect refusals("{with_placeholders} wave a: 5% where {condition}")
+    == ["\"N/A\": \"N/A\" is a placeholder of `site`, so use `is missing`"]
+}
+
+test "a value that a device could still report can be compared with" {
+  condition = each(`model == "N/A"`, `site == "n/a"`, "level == -1", "level in [-1]")
+  expect refusals("{with_placeholders} wave a: 5% where {condition}").is_empty()
+}
+
 test "`as` is still a name" {
   found = refusals(`attribute as: text missing as ["as"] wave as: 5% where as is missing`)
   expect found.is_empty()
@@ -202,6 +218,8 @@ const ill_typed: List<(Text, Int)> = [
   (`installed != "1.9"`, 13),
   ("7 != home", 0),
   (`region not in ["eu", "mars"]`, 21),
+  (`home not in ["eu", "null"]`, 19),
+  (`"N/A" != region`, 0),
   ("reserve in [9, true]", 15),
   ("region >= home", 0),
   ("not floor", 4),

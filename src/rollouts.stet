@@ -1,7 +1,7 @@
 // A rollout that has passed the type checker, and the rules for which wave takes a device.
 import sha256
 import ./conditions { Comparison, Condition, Readings, Test, Truth, can_evaluate, meaning }
-import ./values { Type, has_type }
+import ./values { Type, Value, has_type }
 
 part gaps, typing
 

@@ -12,6 +12,12 @@ spec fn can_be_equal(a: Type, b: Type) -> Bool {
   }
 }
 
+// No device reports a placeholder, so `!=` with one would pick every device that reports anything.
+pub spec fn can_report(attribute: Attribute, value: Value) -> Bool {
+  has_type(value, attribute.kind)
+    and not (value is :text(text) and attribute.placeholders.has(text))
+}
+
 spec fn can_compare(kind: Type, comparison: Comparison) -> Bool {
   comparison is :equal | :not_equal or kind is :number | :version
 }
@@ -27,12 +33,12 @@ pub spec fn is_typed_test(test: Test, attributes: [Attribute]) -> Bool {
     :compare(:attribute(at), comparison, :literal(value))
         | :compare(:literal(value), comparison, :attribute(at)) => {
       at < attributes.size
-        and has_type(value, attributes[at].kind)
+        and can_report(attributes[at], value)
         and can_compare(attributes[at].kind, comparison)
     }
     :compare(:literal(_), _, :literal(_)) => false
     :is_among(at, choices) => {
-      at < attributes.size and every choice in choices { has_type(choice, attributes[at].kind) }
+      at < attributes.size and every choice in choices { can_report(attributes[at], choice) }
     }
     :is_missing(at) => at < attributes.size
   }
