@@ -203,6 +203,23 @@ test "every command refuses a repeated id, whichever device it's about" with sce
   })
 }
 
+const abroad_first = """
+  release "r"
+  attribute region: text
+  wave early: 100% where region != "eu"
+  wave rest: 100% where true
+  """
+
+const cut_off =
+  "error: this line has no line break, so the file may be cut off. If it's whole, add a line break"
+
+test "an export that's cut off in its last cell selects nobody" with scenarios {
+  with_tool(() => {
+    write_file("plan", abroad_first)
+    expect run_command("run plan -", input: "id,region\na,us\nb,e") == refused(1, "-:3: {cut_off}")
+  })
+}
+
 test "the first 20 bad rows are shown" with scenarios {
   with_tool(() => {
     write_file("plan", `release "r" wave a: 5% where true`)
