@@ -24,6 +24,9 @@ pub fn read(text: Str, attributes: [Attribute]) -> List<Device> {
     rollouts.have_distinct_ids(result) and rollouts.all_fit(result, attributes)
   }
 
+  // A file that stops partway through a line is never accepted.
+  claim if succeeds { text is "" | "\u{feff}" or text.ends_with("\n") }
+
   var loader = Loader {}
   loader.read_rows(text, attributes) catch e {
     loader.flaws.push(Flaw(e.line, "{e.kind.message()}"))

@@ -220,6 +220,28 @@ test "an export that's cut off in its last cell selects nobody" with scenarios {
   })
 }
 
+test "every command refuses an inventory that's cut at any byte inside a line" with scenarios {
+  (command, file) = each(
+    ("run plan -", "-"),
+    ("run plan fleet --wave early", "fleet"),
+    ("summary plan -", "-"),
+    ("explain plan fleet a", "fleet"),
+  )
+
+  whole = "id,region\r\na,us\n\n\"b\",\"e\"\"u\"\r\né,東😀\n".bytes
+  with_tool(() => {
+    write_file("plan", abroad_first)
+    for size in 1..whole.size {
+      kept = whole[..size]
+      if kept.last() == '\n' { continue }
+
+      write_file("fleet", kept)
+      line = kept.count(byte => byte == '\n') + 1
+      expect run_command(command, input: kept) == refused(1, "{file}:{line}: {cut_off}")
+    }
+  })
+}
+
 test "the first 20 bad rows are shown" with scenarios {
   with_tool(() => {
     write_file("plan", `release "r" wave a: 5% where true`)
