@@ -10,10 +10,6 @@
 - **Should one bad inventory row stop the run?** Here it does, and nothing is selected. Skipping the
   row, or treating its value as missing, would hide a broken export. So "enlarging the inventory
   never changes who is picked" is about inventories that are accepted.
-- **Should the inventory have to end with a line break?** Here it needn't, as CSV allows. So an
-  export that's cut off in its last cell is accepted, and `eu` cut to `e` is picked by
-  `region != "eu"`. Requiring one would catch that, but would refuse the files of tools that leave
-  it out.
 - **Should a row that repeats the header be refused?** Here it isn't. If every attribute is `text`,
   two exports that are joined by `cat` give a device called `id`, which a wave can take.
 - **Should a condition be allowed to name a `+build`?** Here it's ignored, as in Semantic
@@ -29,6 +25,7 @@
 5. No device is listed twice, in one wave or in two, or is in a wave whose condition it doesn't meet.
 6. The explanation of a device, and the summary's counts, agree with the list.
 7. A declared placeholder gives the same answers as a blank cell.
+8. An inventory that's cut off partway through a line never selects anybody.
 
 ## Other rules
 - Ids and text are compared exactly, so case matters. Only `true` and `false` in the inventory may
@@ -58,5 +55,7 @@
   Other mistakes are reported together, up to 20, with one for each bad comparison or row. The
   inventory isn't read until the rollout file has none, nor past a row that isn't valid CSV or has
   the wrong number of cells.
+- A cut-off inventory's first error is the cut, even if that falls inside a character, and nothing
+  else is said of that line. A file with only a byte-order mark counts as empty.
 - An error names at most ten of an attribute's choices, and a message over 400 bytes loses its
   middle.

@@ -99,6 +99,10 @@ declared attribute, and other columns are ignored. Cells are trimmed, and a blan
 A missing or repeated id, or a value of the wrong type, is reported with its line and stops the run.
 It's held in memory: a million devices with three attributes took 2 seconds and 440 MB to `run`.
 
+An inventory whose last line has no line break is refused, since it may have been cut off. **A cut
+between two rows can't be seen:** the devices after it are just left out, so compare the total in
+`summary` with the size of your fleet.
+
 ## What's proved, and what's tested
 
 The proofs start from the parsed rollout file and the inventory's cells, and stop at the lists and
@@ -119,7 +123,8 @@ counts that are then printed. They're about runs that finish.
 Parsing is only tested, and so is how a number, version, boolean or percentage is read. So are the
 location of a mistake, that a correct file is accepted, and that the deepest nesting fits the stack.
 
-**Proved of the inventory:** in one that's accepted, no two devices have the same id, and each value
+**Proved of the inventory:** one that stops with no line break, partway through a line, is never
+accepted. In one that's accepted, no two devices have the same id, and each value
 has its attribute's type. A row that's accepted adds one device, with that row's id and values, and
 a value is missing just when its trimmed cell is empty or is a placeholder of its attribute.
 Splitting the file into cells, trimming them, telling which are blank, finding each column and going

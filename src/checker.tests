@@ -204,7 +204,7 @@ test "two attributes can be compared just when a device could report one value f
   declared = "attribute x: {left} attribute y: {right}"
   rollout = compile("release \"r\" {declared} wave a: 5% where true")
   can_agree = ["a", "b", "A"].any(word => {
-    _ = inventory.read("id,x,y\nd,{word},{word}", rollout.attributes) catch _ { return false }
+    _ = inventory.read("id,x,y\nd,{word},{word}\n", rollout.attributes) catch _ { return false }
     true
   })
 

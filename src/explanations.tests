@@ -20,7 +20,7 @@ test "each verdict, with the values behind it" {
     wave d: 12.45% where recent and id in ["dev-001"]
     wave e: 100% where true
     """
-  expect explain_first(source, "id,region,installed,floor\ndev-001,,2.1-rc.1,2") == """
+  expect explain_first(source, "id,region,installed,floor\ndev-001,,2.1-rc.1,2\n") == """
     dev-001 is in wave d.
     Its bucket for fw-2.4.0 is 12.44.
 
@@ -53,7 +53,7 @@ test "each verdict, with the values behind it" {
 
 test "a reported value can't add a line or a terminal code" {
   source = `release "r" attribute note: text wave a: 0% where note == "x"`
-  expect explain_first(source, "id,note\na,\"1\n\u{1b}2\"")
+  expect explain_first(source, "id,note\na,\"1\n\u{1b}2\"\n")
     .ends_with("(note is \"1\u{fffd}\u{fffd}2\")\n")
 }
 

@@ -19,7 +19,7 @@ test "columns are found by name, cells are trimmed, and other columns are ignore
 
 test "an empty or blank cell is missing" {
   cell = each("", " ", "\"\"", "\t", "\u{a0}")
-  expect read("id,region,battery\na,{cell},{cell}", attributes)[0].readings
+  expect read("id,region,battery\na,{cell},{cell}\n", attributes)[0].readings
     == [:text("a"), none, none]
 }
 
@@ -30,12 +30,12 @@ const unseen =
 test "a cell is missing just when there's nothing to see in it" (picks: List<u8>) {
   characters = unseen.char_list()
   blank = picks.map(pick => "{characters[Int(pick) % characters.size]}").join("")
-  expect read("id,region,battery\na,\"{blank}\",\"{blank}\"", attributes)[0].readings
+  expect read("id,region,battery\na,\"{blank}\",\"{blank}\"\n", attributes)[0].readings
     == [:text("a"), none, none]
-  expect flaws("id,region,battery\n\"{blank}\",eu,1") == ["f:2: error: this device has no id"]
+  expect flaws("id,region,battery\n\"{blank}\",eu,1\n") == ["f:2: error: this device has no id"]
 
   for mark in ["x", "-", "0", "東", "\u{fffd}"] {
-    [device] = read("id,region,battery\na,\"{blank}{mark}{blank}\",", attributes)
+    [device] = read("id,region,battery\na,\"{blank}{mark}{blank}\",\n", attributes)
       else panic("there's one row")
     expect device.readings[1] == :text(unicode.trim("{blank}{mark}{blank}"))
   }
@@ -44,9 +44,9 @@ test "a cell is missing just when there's nothing to see in it" (picks: List<u8>
 test "an inventory may have no devices" { expect read("id,region,battery\n", attributes) == [] }
 
 test "every attribute needs a column" {
-  expect flaws("id,Region,battery\na,eu,1") == ["f:1: error: there's no column for `region`"]
-  expect flaws("\n\nid,region") == ["f:3: error: there's no column for `battery`"]
-  expect flaws("").size == 3
+  expect flaws("id,Region,battery\na,eu,1\n") == ["f:1: error: there's no column for `region`"]
+  expect flaws("\n\nid,region\n") == ["f:3: error: there's no column for `battery`"]
+  expect flaws(each("", "\u{feff}")).size == 3
 }
 
 test "each bad row is reported with its line" {
@@ -59,8 +59,17 @@ test "each bad row is reported with its line" {
 }
 
 test "a row that's cut short isn't taken for missing attributes" {
-  expect flaws("id,region,battery\na,eu,1\n{each("b,eu", "b,\"eu", "b,eu,1,2")}") is [flaw]
+  expect flaws("id,region,battery\na,eu,1\n{each("b,eu", "b,\"eu", "b,eu,1,2")}\n") is [flaw]
     and flaw.starts_with("f:3: error: ")
+}
+
+test "a cut is reported first, and then the rows above it" {
+  expect flaws("id,region,battery\n,eu,1\nb,eu,-")
+    == ["f:3: error: {cut_off}", "f:2: error: this device has no id"]
+}
+
+test "a cut just after a line break inside a cell is refused too" {
+  expect flaws("id,region,battery\na,eu,\"1\n") == ["f:2: error: a quote isn't closed"]
 }
 
 test "a column can't appear twice" {
@@ -73,12 +82,12 @@ test "a line can't end with a lone CR" {
 
 test "an id can't break a line or change the direction of text" {
   mark = each("\t", "\r", "\u{7f}", "\u{85}", "\u{2028}", "\u{200f}", "\u{202e}", "\u{2066}")
-  expect flaws("id,region,battery\n\"a{mark}b\",eu,1")
+  expect flaws("id,region,battery\n\"a{mark}b\",eu,1\n")
     == ["f:2: error: this id has a control character"]
 }
 
 test "a message that quotes a cell can't carry a terminal code" {
-  expect flaws("id,region,battery\na,eu,\u{1b}[2J")
+  expect flaws("id,region,battery\na,eu,\u{1b}[2J\n")
     == ["f:2: error: `battery` is a number, but \"\u{fffd}[2J\" isn't"]
 }
 
@@ -150,6 +159,6 @@ test "a cell is missing just when it's blank or one of its own attribute's place
 test "a device that reports nothing is kept, however many attributes there are" {
   columns =
     attributes + List.filled_by(each(0, 1, 20), n => Attribute { name: "c{n}", kind: :text })
-  text = "{columns.map(column => column.name).join(",")}\na{",".repeat(columns.size - 1)}"
+  text = "{columns.map(column => column.name).join(",")}\na{",".repeat(columns.size - 1)}\n"
   expect read(text, columns) is [device] and device.readings[1..].all(reading => reading is none)
 }

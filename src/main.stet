@@ -44,10 +44,17 @@ fn load_rollout(file: cli.File) -> Rollout {
 
 fn load_devices(file: cli.FileOrDash, rollout: Rollout) -> List<Device> {
   bytes = io.reader_or_stdin(file.path()).read_all() catch e { fail Failure.cannot_run("{e}") }
-  text = bytes.utf8() else fail Failure.cannot_run("{file.text()} isn't UTF-8 text")
+  text = bytes.utf8()
+    else decode_cut(bytes)
+    else fail Failure.cannot_run("{file.text()} isn't UTF-8 text")
   inventory.read(text, rollout.attributes) catch unusable {
     fail rejection(unusable.flaws, flaw => flaw.render(file.text()))
   }
+}
+
+// Accepts UTF-8 that stops inside a character, so that it's reported as any other cut is.
+fn decode_cut(bytes: [u8]) -> Text? {
+  if bytes.trim_partial_char().utf8() is none { none } else { bytes.utf8_lossy() }
 }
 
 // Returns the whole output, so that a command that fails prints none of it.

@@ -198,7 +198,7 @@ test "every command refuses a type mistake before it reads the inventory" with s
 test "every command refuses a repeated id, whichever device it's about" with scenarios {
   command = each("run plan -", "run plan - --wave early", "summary plan -", "explain plan - th-002")
   with_tool(() => {
-    expect run_command(command, input: concat([example_fleet, "th-001,T100,us,50,2.0,false"]))
+    expect run_command(command, input: concat([example_fleet, "th-001,T100,us,50,2.0,false\n"]))
       == refused(1, `-:14: error: the id "th-001" is already on line 2`)
   })
 }
@@ -273,7 +273,7 @@ test "nothing is selected if either file has a mistake" with scenarios {
     expect outcome.exit_code == 1 and outcome.stdout == ""
     expect outcome.stderr.starts_with("bad:15:21: error: `model` is text")
 
-    write_file("bad", concat([example_fleet, "th-013,T100,EU,50,2.0,true"]))
+    write_file("bad", concat([example_fleet, "th-013,T100,EU,50,2.0,true\n"]))
     expect run_command("run plan bad") == refused(
       1,
       `bad:14: error: ` + "`region`" + ` is one of "eu", "us", "apac", but "EU" isn't`,
