@@ -242,6 +242,15 @@ test "every command refuses an inventory that's cut at any byte inside a line" w
   })
 }
 
+test "two exports that were joined by cat select nobody" with scenarios {
+  with_tool(() => {
+    write_file("plan", abroad_first)
+    write_file("fleet", "\u{feff}id,region\na,us\n\u{feff}region,id\neu,b\n")
+    expect run_command("run plan fleet")
+      == refused(1, "fleet:3: error: this row repeats the header")
+  })
+}
+
 test "the first 20 bad rows are shown" with scenarios {
   with_tool(() => {
     write_file("plan", `release "r" wave a: 5% where true`)
