@@ -7,8 +7,8 @@ const attributes: List<Attribute> = [
   Attribute { name: "battery", kind: :number },
 ]
 
-fn flaws(text: Str) -> List<Text> {
-  _ = read(text, attributes) catch unusable { return unusable.flaws.map(flaw => flaw.render("f")) }
+fn flaws(text: Str, columns: [Attribute] = attributes) -> List<Text> {
+  _ = read(text, columns) catch unusable { return unusable.flaws.map(flaw => flaw.render("f")) }
   []
 }
 
@@ -154,6 +154,41 @@ test "a cell is missing just when it's blank or one of its own attribute's place
 
   blanked = Row { ..row, region: if words.has(row.region) { :empty } else { row.region } }
   expect read(file_of([row]), rollout.attributes) == [blanked.device()]
+}
+
+// The header has a column that's ignored, and two with no name.
+test "a row is refused as a header just when it has the header's names, however it's written" {
+  names: List<Text> = ["id", "region", "notes", "", ""]
+  words: List<Text> = ["id", "region", "notes", "", "ID"]
+  mark = each("", "\u{feff}", "\u{feff}\u{feff}")
+  (opening, closing) = each(("", ""), (" ", "\u{a0}"), ("\"", "\""), ("\" ", " \""))
+  for n in 0..words.size.pow(4) {
+    cells = List.filled_by(4, at => words[n / words.size.pow(at) % words.size]) + [""]
+    is_header = names.all(name => cells.count(cell => cell == name) == names.count(o => o == name))
+    row = cells.map(cell => "{opening}{cell}{closing}").join(",")
+    text = "{names.join(",")}\na,\"e\nu\",,,\n{mark}{row}\r\nb,us,,,\n"
+    found = flaws(text, attributes[..2])
+    if is_header {
+      expect found == ["f:4: error: this row repeats the header"]
+    } else if mark == "" and cells[0] != "" {
+      expect read(text, attributes[..2]).map(device => device.id) == ["a", cells[0], "b"]
+    } else {
+      expect not found.any(flaw => flaw.contains("repeats"))
+    }
+  }
+}
+
+test "a repeated header is named as one, and not for its id or its values" {
+  expect flaws("id,region,battery\nid,eu,1\nid,region,battery\nbattery,id,region\n")
+    == ["f:3: error: this row repeats the header", "f:4: error: this row repeats the header"]
+  expect flaws("id\n{each("", "\u{feff}")}id\n", attributes[..1])
+    == ["f:2: error: this row repeats the header"]
+}
+
+test "a placeholder doesn't hide a header" {
+  region = Attribute { name: "region", kind: :text, placeholders: Set.of(["region"]) }
+  expect flaws("id,region\nid,region\n", [attributes[0], region])
+    == ["f:2: error: this row repeats the header"]
 }
 
 test "a device that reports nothing is kept, however many attributes there are" {
