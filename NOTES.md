@@ -10,8 +10,6 @@
 - **Should one bad inventory row stop the run?** Here it does, and nothing is selected. Skipping the
   row, or treating its value as missing, would hide a broken export. So "enlarging the inventory
   never changes who is picked" is about inventories that are accepted.
-- **Should a row that repeats the header be refused?** Here it isn't. If every attribute is `text`,
-  two exports that are joined by `cat` give a device called `id`, which a wave can take.
 - **Should a condition be allowed to name a `+build`?** Here it's ignored, as in Semantic
   Versioning, so `installed == 2.4.0+a` picks a device on `2.4.0+b`. The alternative is to refuse it
   there.
@@ -26,6 +24,7 @@
 6. The explanation of a device, and the summary's counts, agree with the list.
 7. A declared placeholder gives the same answers as a blank cell.
 8. An inventory that's cut off partway through a line never selects anybody.
+9. Every row of an accepted inventory is exactly one device, and a header is never one.
 
 ## Other rules
 - Ids and text are compared exactly, so case matters. Only `true` and `false` in the inventory may
@@ -39,6 +38,8 @@
   space, since no cell could match it.
 - An id can't have a control character or a mark that changes the direction of text.
 - A row with more or fewer cells than the header is refused, and so is a header that repeats a name.
+- An empty line isn't a row. A row repeats the header only if it has all of its names, including
+  those of ignored columns, with or without a byte-order mark. Any other row may have the id `id`.
 - A name has ASCII letters, digits, `_` and `-`, starts with a letter or `_`, and isn't a keyword.
   Attributes and `let`s share one set of names, and waves have their own.
 - A rollout file needs at least one wave, and a list at least one value.

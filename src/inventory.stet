@@ -3,6 +3,7 @@ import csv
 import printf
 import unicode
 import ./conditions { Readings }
+import ./headers { Header }
 import ./mistakes
 import ./rollouts { Attribute, Device }
 import ./values
@@ -57,6 +58,8 @@ type Loader {
   claim rollouts.have_distinct_ids(@devices)
   claim every device in @devices { @line_by_id.has(device.id) }
 
+const repeated_header = "this row repeats the header"
+
 fn Loader.read_rows(edit self, text: Str, attributes: [Attribute]) {
   proved require @devices.is_empty()
   claim rollouts.all_fit(@devices, attributes)
@@ -79,7 +82,20 @@ fn Loader.read_rows(edit self, text: Str, attributes: [Attribute]) {
 
   if not @flaws.is_empty() { return }
 
-  while reader.next() {
+  header = Header(reader.names)
+  loop {
+    has_row = reader.next() catch e {
+      if not header.is_repeated_at(text, e.line) { fail e }
+      @flaws.push(Flaw(e.line, repeated_header))
+      return
+    }
+
+    if not has_row { return }
+    if header.is_repeated_by(reader.row) {
+      @flaws.push(Flaw(reader.line, repeated_header))
+      continue
+    }
+
     cells = columns.map(column => values.trim_cell(reader.row[column]))
     @add_device(reader.line, cells, attributes) catch flaw { @flaws.push(flaw) }
   }
