@@ -251,6 +251,20 @@ test "two exports that were joined by cat select nobody" with scenarios {
   })
 }
 
+test "a wave for one build doesn't pick a device on another" with scenarios {
+  with_tool(() => {
+    write_file(
+      "plan",
+      "release \"r\"\nattribute installed: version\nwave w: 100% where installed == 2.4.0+a\n",
+    )
+    outcome = run_command("run plan -", input: "id,installed\na,2.4.0+a\nb,2.4.0+b\n")
+    expect outcome.exit_code == 1 and outcome.stdout == ""
+    expect outcome.stderr.starts_with(
+      "plan:3:33: error: builds aren't compared, but a `text` attribute can match one\n"
+    )
+  })
+}
+
 test "the first 20 bad rows are shown" with scenarios {
   with_tool(() => {
     write_file("plan", `release "r" wave a: 5% where true`)
