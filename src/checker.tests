@@ -57,6 +57,10 @@ test "a type mistake is pointed out" {
   expect refusals("wave a: 5% where {condition}") == [expected]
 }
 
+test "a plus is only a build in a version" {
+  expect refusals(`wave a: 5% where battery < 1e+2 and model == "2.4.0+a"`).is_empty()
+}
+
 test "two `one of` attributes that share no value can't be compared" {
   found = refusals(`attribute sold: one of ["EU", "US"] wave a: 100% where region != sold`)
   expect found == ["sold: `region` is one of \"eu\", \"us\", but `sold` is one of \"EU\", \"US\""]
@@ -221,6 +225,9 @@ const ill_typed: List<(Text, Int)> = [
   (`home not in ["eu", "null"]`, 19),
   (`"N/A" != region`, 0),
   ("reserve in [9, true]", 15),
+  ("installed >= 1.9+b7", 13),
+  ("1.10-rc.1+2 != floor", 0),
+  ("floor not in [1.9, 1.10+a.1]", 19),
   ("region >= home", 0),
   ("not floor", 4),
   ("w0", 0),

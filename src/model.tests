@@ -36,7 +36,10 @@ const symbols: List<Text> = ["==", "!=", "<", "<=", ">", ">="]
 
 fn Field.partner(self) -> Field { Field.all[Int(self) ^ 1] }
 fn Field.fit(self, rank: Rank) -> Int { rank % @values.words().count() }
-fn Field.literal(self, rank: Rank) -> Text { @values.words().list()[@fit(rank)] }
+fn Field.reported(self, rank: Rank) -> Text { @values.words().list()[@fit(rank)] }
+
+// Only an inventory may name a build.
+fn Field.literal(self, rank: Rank) -> Text { @reported(rank).cut('+').0 }
 
 fn Field.declaration(self) -> Text {
   quoted = placeholders(self).words().map(word => "\"{word}\"")
@@ -46,7 +49,7 @@ fn Field.declaration(self) -> Text {
 
 // Units differ in how their gaps are written, which makes no difference to any answer.
 fn Unit.cell(self, field: Field) -> Text {
-  if @rank(field) is some(rank) { return field.literal(rank) }
+  if @rank(field) is some(rank) { return field.reported(rank) }
   gaps = placeholders(field).words().list()
   gaps.get(bucket(field.name, @id) % (gaps.size + 1)) else ""
 }

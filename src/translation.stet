@@ -160,12 +160,15 @@ spec fn names(token: Token, at: Size, attributes: [Attribute]) -> Bool {
   token.kind is :name and at < attributes.size and attributes[at].name == token.text
 }
 
-// How digits and `true` are read is left to Type.parse.
+// How digits and `true` are read is left to Type.parse. A Version has no build, so it can't stand
+// for a token that names one.
 spec fn spells(token: Token, value: Value) -> Bool {
   match value {
     :text(text) => token.kind is :string(written) and written == text
     :number(_) => token.kind is :numeral and Type.number.parse(token.text) == value
-    :version(_) => token.kind is :numeral and Type.version.parse(token.text) == value
+    :version(_) => {
+      token.kind is :numeral and Type.version.parse(token.text) == value and not token.text.has('+')
+    }
     :boolean(_) => token.kind is :keyword and Type.boolean.parse(token.text) == value
   }
 }
