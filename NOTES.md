@@ -10,9 +10,6 @@
 - **Should one bad inventory row stop the run?** Here it does, and nothing is selected. Skipping the
   row, or treating its value as missing, would hide a broken export. So "enlarging the inventory
   never changes who is picked" is about inventories that are accepted.
-- **Should a condition be allowed to name a `+build`?** Here it's ignored, as in Semantic
-  Versioning, so `installed == 2.4.0+a` picks a device on `2.4.0+b`. The alternative is to refuse it
-  there.
 
 ## Rules that must always hold
 1. Raising a wave's percentage only ever adds devices to it, and drops nobody from the rollout.
@@ -48,8 +45,8 @@
 - Parentheses and `not` may nest 255 deep, so that no file can overflow the stack.
 - A number is within about ±9 trillion, and is refused rather than rounded. It may have an exponent,
   as in `1e3`.
-- A version has no leading `v`, and any `+build` part is ignored. `2.4.0-rc.1` is below `2.4.0`.
-  Each of its numbers is below 2^63.
+- A version has no leading `v`, and each of its numbers is below 2^63. `2.4.0-rc.1` is below
+  `2.4.0`.
 - Waves are listed in the file's order, and each wave's ids in byte order.
 - If `--wave` is given twice, the last one counts.
 - Only one syntax error is reported, and a stray character or unclosed text comes before any other.

@@ -84,6 +84,9 @@ and nothing is a placeholder unless it's declared. A placeholder can't be blank,
 space, or be a choice of its `one of`. Comparing a `text` attribute with its own placeholder is a
 mistake too, so write `is missing`.
 
+**Builds** aren't compared. In the inventory, the `+b7` of `2.4.0+b7` is ignored, and in a condition
+it's a mistake. To match a build, declare the attribute as `text`.
+
 **Percentages.** Each device has a bucket from 0.00 to 99.99, and a wave of 25% reaches the matching
 devices whose bucket is below 25. That's about a quarter of them, and not an exact count, which
 would depend on the rest of the inventory. The bucket is the first four bytes of the SHA-256 of
@@ -113,7 +116,8 @@ counts that are then printed. They're about runs that finish.
 - A file that's accepted is well typed. Every name is declared once, above its use. A comparison or
   a list has only values of its attribute's type, and only numbers and versions are ordered. Two
   `one of` attributes that are compared have a value in common. No text is compared with a
-  placeholder of its attribute, and no choice is a placeholder too.
+  placeholder of its attribute, and no choice is a placeholder too. No version in a condition names
+  a build.
 - The rollout that's run has each statement of the file, with the same conditions, so no mistake is
   skipped or replaced.
 - No command ever compares values of two types, and evaluating a condition can't crash, except by

@@ -329,6 +329,10 @@ fn literal(token: Token, subject: Attribute) -> Value {
     else => none
   }
 
+  if value is some(:version(_)) and token.text.has('+') {
+    fail mistake_at(token, "builds aren't compared, but a `text` attribute can match one")
+  }
+
   value else fail mistake_at(token, "{describe(subject)}, but {token.text} isn't")
 }
 

@@ -314,6 +314,16 @@ test "a file that can't be read, and a wrong command line" with scenarios {
   })
 }
 
+test "--wave can't be given twice" with scenarios {
+  options = each("--wave early --wave rest", "--wave=early --wave early")
+  with_tool(() => {
+    write_file("plan", abroad_first)
+    outcome = run_command("run plan - {options}", input: "id,region\na,us\nb,eu\n")
+    expect outcome.exit_code == 2 and outcome.stdout == ""
+    expect outcome.stderr.contains("--wave was given twice")
+  })
+}
+
 test "a reader that goes away ends the tool with 141" with scenarios {
   with_tool(() => {
     process = start_command("check plan")
