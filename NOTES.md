@@ -48,7 +48,7 @@
 - A version has no leading `v`, and each of its numbers is below 2^63. `2.4.0-rc.1` is below
   `2.4.0`.
 - Waves are listed in the file's order, and each wave's ids in byte order.
-- If `--wave` is given twice, the last one counts.
+- Giving `--wave` twice is a wrong command line, even with the same wave.
 - Only one syntax error is reported, and a stray character or unclosed text comes before any other.
   Other mistakes are reported together, up to 20, with one for each bad comparison or row. The
   inventory isn't read until the rollout file has none, nor past a row that isn't valid CSV or has

@@ -104,7 +104,7 @@ fn main() -> u8 {
   // Apart from the help, all that's printed goes through `run`, and so is covered by its claims.
   claim never uses Stdout except [run, cli.read, cli.report]
 
-  command = cli.read<Command>("rollout") catch e { return cli.report(e) }
+  command = cli.read<Command>("rollout", reject_repeats: true) catch e { return cli.report(e) }
   run(command) catch failure {
     return match failure {
       :rejected(errors) => {
