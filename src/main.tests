@@ -169,6 +169,32 @@ test "explain finds a device by its id" with scenarios {
   })
 }
 
+test "explain shows a quote and a backslash as a rollout file writes them" with scenarios {
+  with_tool(() => {
+    write_file(
+      "plan",
+      """
+        release "r"
+        attribute region: one of ["eu", "us"] missing as ["N/A"]
+        attribute site: text
+        wave w: 100% where region != "eu"
+        wave rest: 100% where site != "lab"
+        """,
+    )
+    write_file("fleet", "id,region,site\n" + `a,N/A,"u""s\x"` + "\n")
+    expect run_command("explain plan fleet a") == printed("""
+      a is in wave rest.
+      Its bucket for r is 43.36.
+
+      wave w (100%): not taken, as the condition is unknown
+        unknown  region != "eu"  (region is missing)
+
+      wave rest (100%): taken, as the condition is true and bucket 43.36 is below 100
+        true     site != "lab"  (site is {`"u\"s\\x"`})
+      """)
+  })
+}
+
 test "a wave or a device is found by its exact name" with scenarios {
   with_tool(() => {
     write_file(
