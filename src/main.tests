@@ -1,5 +1,6 @@
 // These tests run the real main on a simulated machine.
 import server/scenarios { CommandResult, run_command, start_command, write_file }
+import ./tokens
 
 const example_rollout: [u8] = embed "../examples/thermostat.rollout"
 const example_fleet: [u8] = embed "../examples/fleet.csv"
@@ -192,6 +193,35 @@ test "explain shows a quote and a backslash as a rollout file writes them" with 
       wave rest (100%): taken, as the condition is true and bucket 43.36 is below 100
         true     site != "lab"  (site is {`"u\"s\\x"`})
       """)
+  })
+}
+
+// Reads the text that comes after `lead`, as a rollout file's would be read.
+fn text_after(lead: Str, message: Str) -> Text? {
+  rest = try message.cut_text(lead).1
+  shown = rest[..(try rest.find_last('"')) + 1]
+  found = tokens.split(shown) catch _ { return none }
+  if found is [only, _] and only.kind is :string(text) { text } else { none }
+}
+
+test "wherever text is shown in quotes, it reads back as that text" with scenarios {
+  marks = [`"`, `\`, "é"]
+  text = "{marks[each(0..3)]}{marks[each(0..3)]}{marks[each(0..3)]}"
+  cell = "\"{text.replace(`"`, `""`)}\""
+  written = "\"{text.replace(`\`, `\\`).replace(`"`, `\"`)}\""
+  with_tool(() => {
+    write_file("plan", `release "r" attribute site: text wave a: 5% where site is missing`)
+    write_file("list", "release \"r\" attribute site: one of [{written}] wave a: 5% where site")
+    write_file("typed", `release "r" attribute site: number wave a: 5% where true`)
+    write_file("fleet", "id,site\na,{cell}\n")
+    write_file("twice", "id,site\n{cell},\n{cell},\n")
+
+    expect text_after("(site is ", run_command("explain plan fleet a").stdout) == text
+    expect text_after("is one of ", run_command("check list").stderr.lines()[0]) == text
+    expect text_after(", but ", run_command("run typed fleet").stderr) == text
+    expect text_after("the id ", run_command("run plan twice").stderr) == text
+    expect text_after("the id ", run_command("explain plan fleet '{text}'").stderr) == text
+    expect text_after("called ", run_command("run plan fleet --wave '{text}'").stderr) == text
   })
 }
 
