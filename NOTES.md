@@ -55,5 +55,6 @@
   the wrong number of cells.
 - A cut-off inventory's first error is the cut, even if that falls inside a character, and nothing
   else is said of that line. A file with only a byte-order mark counts as empty.
+- Text that's shown in quotes, by `explain` or in an error, is escaped as in a rollout file.
 - An error names at most ten of an attribute's choices, and a message over 400 bytes loses its
   middle.

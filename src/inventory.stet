@@ -120,7 +120,7 @@ fn Loader.add_device(edit self, line: Size, cells: [Str], attributes: [Attribute
   }
 
   if @line_by_id.get(id) is some(first) {
-    fail Flaw(line, "the id \"{id}\" is already on line {first}")
+    fail Flaw(line, "the id {values.quoted(id)} is already on line {first}")
   }
 
   @line_by_id[id] = line
@@ -146,8 +146,8 @@ fn read_cells(line: Size, cells: [Str], attributes: [Attribute]) -> Readings {
   for at, Attribute { name, kind, placeholders } in attributes {
     cell = cells[at]
     if cell.is_empty() or placeholders.has(cell) { continue }
-    readings[at] =
-      kind.parse(cell) else fail Flaw(line, "`{name}` is {kind.describe()}, but \"{cell}\" isn't")
+    readings[at] = kind.parse(cell)
+      else fail Flaw(line, "`{name}` is {kind.describe()}, but {values.quoted(cell)} isn't")
   }
 
   readings

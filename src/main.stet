@@ -7,6 +7,7 @@ import ./explanations
 import ./inventory
 import ./reports
 import ./rollouts { Device, Rollout }
+import ./values
 
 // Chooses which devices get each wave of a firmware update.
 type Command =
@@ -69,7 +70,7 @@ fn answer(command: Command) -> Text {
       name =
         options.wave else return reports.selection(rollout, load_devices(inventory_file, rollout))
       wave = rollout.waves.find_where(wave => wave.name == name)
-        else fail Failure.cannot_run("there's no wave called \"{name}\"")
+        else fail Failure.cannot_run("there's no wave called {values.quoted(name)}")
       reports.wave_members(rollout, load_devices(inventory_file, rollout), wave)
     }
     :summary(rollout_file, inventory_file) => {
@@ -80,7 +81,7 @@ fn answer(command: Command) -> Text {
       rollout = load_rollout(rollout_file)
       devices = load_devices(inventory_file, rollout)
       device = devices.first_where(device => device.id == id)
-        else fail Failure.cannot_run("there's no device with the id \"{id}\"")
+        else fail Failure.cannot_run("there's no device with the id {values.quoted(id)}")
       explanations.explain(rollout, device)
     }
   }

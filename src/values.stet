@@ -55,7 +55,7 @@ pub fn Type.describe(self) -> Text {
     :boolean => "true or false"
     :version => "a version"
     :one_of(choices) => {
-      shown = List.filled_by(min(choices.size, max_choices_shown), at => "\"{choices.key_at(at)}\"")
+      shown = List.filled_by(min(choices.size, max_choices_shown), at => quoted(choices.key_at(at)))
       rest = if choices.size > shown.size { " and {choices.size - shown.size} more" } else { "" }
       "one of {shown.join(", ")}{rest}"
     }
@@ -71,9 +71,12 @@ pub fn Type.compares_with(self, other: Type) -> Bool {
   self == other or (self is :text | :one_of(_) and other is :text | :one_of(_))
 }
 
+// Writes text as a rollout file does.
+pub fn quoted(text: Str) -> Text { "\"{text.replace(`\`, `\\`).replace(`"`, `\"`)}\"" }
+
 pub fn Value.spelling(self) -> Text {
   match self {
-    :text(text) => "\"{text}\""
+    :text(text) => quoted(text)
     :number(number) => number.text().without_trailing_zeros()
     :boolean(flag) => "{flag}"
     :version(version) => version.spelling()
