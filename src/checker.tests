@@ -84,6 +84,11 @@ test "a mistake in a declaration is pointed out" {
   expect refusals("") == [`"r": this release has no waves`]
 }
 
+test "choices without quotes aren't blamed again where the attribute is used" {
+  expect refusals(`attribute area: one of [eu, us] wave a: 5% where area != "eu"`)
+    == ["eu: a choice is text in double quotes", "us: a choice is text in double quotes"]
+}
+
 test "a mistake in a placeholder is pointed out, whatever the type" {
   kind = each("text", "number", "boolean", "version", `one of ["x"]`)
   (item, message) = each(
