@@ -89,6 +89,34 @@ test "choices without quotes aren't blamed again where the attribute is used" {
     == ["eu: a choice is text in double quotes", "us: a choice is text in double quotes"]
 }
 
+// The ways to write a choice. Only the first is right.
+const spellings: List<Text> = [`"X"`, "X", `" X"`, `""`, "7"]
+
+test "mistakes in a list of choices add no error to any condition" {
+  items = ["eu", "us"].map(choice => spellings[each(0..spellings.size)].replace("X", choice))
+  wrong = items.filter(item => item is not `"eu"` | `"us"`)
+  for condition in [
+    `area != "eu"`,
+    `"us" == area`,
+    `area not in ["eu", "us"]`,
+    "area == home or region != area or area == area or area == model",
+    "area is missing",
+  ] {
+    found = refusals("attribute area: one of [{items.join(", ")}] wave a: 5% where {condition}")
+    expect found.map(refusal => Text(refusal.cut(':').0)) == wrong
+  }
+}
+
+test "a mistake in a list of choices doesn't hide others that have nothing to do with it" {
+  found = refusals("""
+    attribute area: one of [eu, "us"] missing as ["us", "?"]
+    wave a: 5% where area == 7 or area < "us" or area == battery or area == "?"
+    """)
+
+  expect found.map(refusal => Text(refusal.cut(':').0))
+    == ["eu", `"us"`, "7", "area", "battery", `"?"`]
+}
+
 test "a mistake in a placeholder is pointed out, whatever the type" {
   kind = each("text", "number", "boolean", "version", `one of ["x"]`)
   (item, message) = each(
