@@ -53,6 +53,7 @@
   Other mistakes are reported together, up to 20, with one for each bad comparison or row. The
   inventory isn't read until the rollout file has none, nor past a row that isn't valid CSV or has
   the wrong number of cells.
+- While a `one of` list has a mistake, conditions on its attribute are checked as if it were `text`.
 - A cut-off inventory's first error is the cut, even if that falls inside a character, and nothing
   else is said of that line. A file with only a byte-order mark counts as empty.
 - Text that's shown in quotes, by `explain` or in an error, is escaped as in a rollout file.

@@ -94,7 +94,7 @@ fn Checker.statement(edit self, statement: Statement) {
       kind = @declared_type(declared)
       placeholders = @placeholders(listed, kind)
       @bind(name, :attribute(@attributes.size))
-      @attributes.push(Attribute { name: name.text, kind, placeholders })
+      @attributes.push(Attribute { name: name.text, kind: usable(kind, declared), placeholders })
     }
     :definition(name, expression) => {
       condition = @condition(expression)  // The name isn't bound yet, so there can be no cycle.
@@ -142,6 +142,16 @@ fn Checker.declared_type(edit self, declared: Declared) -> Type {
       :one_of(choices)
     }
   }
+}
+
+// A list that lost a choice to a mistake would refuse the conditions that use it, so any text
+// stands in for it.
+fn usable(kind: Type, declared: Declared) -> Type {
+  if kind is :one_of(choices) and declared is :one_of(items) and choices.size < items.size {
+    return :text
+  }
+
+  kind
 }
 
 fn read_choice(item: Token, earlier: Set<Text>) -> Text {
