@@ -109,8 +109,8 @@ between two rows can't be seen:** the devices after it are just left out, so com
 
 ## What's proved, and what's tested
 
-The proofs start from the parsed rollout file and the inventory's cells, and stop at the lists and
-counts that are then printed. They're about runs that finish.
+The proofs start from the parsed rollout file and the inventory's rows and cells, and stop at the
+lists and counts that are then printed. They're about runs that finish.
 
 **Proved of the rollout file:**
 - A file that's accepted is well typed. Every name is declared once, above its use. A comparison or
@@ -128,12 +128,16 @@ counts that are then printed. They're about runs that finish.
 Parsing is only tested, and so is how a number, version, boolean or percentage is read. So are the
 location of a mistake, that a correct file is accepted, and that the deepest nesting fits the stack.
 
-**Proved of the inventory:** one that stops with no line break, partway through a line, is never
-accepted. In one that's accepted, no two devices have the same id, and each value
-has its attribute's type. A row that's accepted adds one device, with that row's id and values, and
-a value is missing just when its trimmed cell is empty or is a placeholder of its attribute.
-Splitting the file into cells, trimming them, telling which are blank, finding each column and going
-through every row are only tested.
+**Proved of the inventory:**
+- One whose last line has no line break is never accepted.
+- One that's accepted has as many devices as it has rows below its header. No two have the same id,
+  and each value has its attribute's type.
+- A row that's accepted adds one device, with that row's id and values. A value is missing just when
+  its trimmed cell is empty or is a placeholder of its attribute, and such a cell is never refused
+  for its type.
+
+Recognizing a repeated header is only tested. So are trimming the cells, telling which are blank,
+finding each column, and the line that an error gives.
 
 **Proved of errors in either file:** the message that's kept for each is at most 400 bytes, however
 long the input that it quotes.

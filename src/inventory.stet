@@ -25,6 +25,9 @@ pub fn read(text: Str, attributes: [Attribute]) -> List<Device> {
     rollouts.have_distinct_ids(result) and rollouts.all_fit(result, attributes)
   }
 
+  // No row is skipped, and none is counted twice.
+  claim if succeeds { result.size == rows_below_header(text) }
+
   // A file that stops partway through a line is never accepted.
   claim if succeeds { text is "" | "\u{feff}" or text.ends_with("\n") }
 
@@ -58,11 +61,16 @@ type Loader {
   claim rollouts.have_distinct_ids(@devices)
   claim every device in @devices { @line_by_id.has(device.id) }
 
+spec fn rows_below_header(text: Str) -> Int {
+  max(csv.table_of(csv.without_bom(text.bytes, true), ',').size - 1, 0)
+}
+
 const repeated_header = "this row repeats the header"
 
 fn Loader.read_rows(edit self, text: Str, attributes: [Attribute]) {
   proved require @devices.is_empty()
   claim rollouts.all_fit(@devices, attributes)
+  claim if succeeds and @flaws.is_empty() { @devices.size == rows_below_header(text) }
 
   var reader = csv.named_reader(text, ',')
   reader.rename_columns(name => unicode.trim(name))
@@ -84,6 +92,11 @@ fn Loader.read_rows(edit self, text: Str, attributes: [Attribute]) {
 
   header = Header(reader.names)
   loop {
+    invariant reader.separator_byte() == ',' and not reader.is_exact()
+    invariant if @flaws.is_empty() {
+      @devices.size + csv.table_of(reader.remaining(), ',').size == rows_below_header(text)
+    }
+
     has_row = reader.next() catch e {
       if not header.is_repeated_at(text, e.line) { fail e }
       @flaws.push(Flaw(e.line, repeated_header))
@@ -127,13 +140,16 @@ fn Loader.add_device(edit self, line: Size, cells: [Str], attributes: [Attribute
   @devices.push(Device { id, readings: read_cells(line, cells, attributes) })
 }
 
-// An empty cell is missing, and so is one of its attribute's placeholders. Any other is its own
-// value, so none is ever given a default.
+spec fn is_gap(cell: Str, attribute: Attribute) -> Bool {
+  cell.is_empty() or attribute.placeholders.has(cell)
+}
+
+// A gap is missing, and any other cell is its own value, so none is ever given a default.
 spec fn are_read_from(readings: Readings, cells: [Str], attributes: [Attribute]) -> Bool {
   readings.size == attributes.size
     and readings.size <= cells.size
     and every at, reading in readings {
-      (reading is none) == (cells[at].is_empty() or attributes[at].placeholders.has(cells[at]))
+      (reading is none) == is_gap(cells[at], attributes[at])
         and (reading is none or reading == attributes[at].kind.parse(cells[at]))
     }
 }
@@ -141,6 +157,15 @@ spec fn are_read_from(readings: Readings, cells: [Str], attributes: [Attribute])
 fn read_cells(line: Size, cells: [Str], attributes: [Attribute]) -> Readings {
   claim if succeeds { rollouts.fits(result, attributes) }
   claim if succeeds { are_read_from(result, cells, attributes) }
+
+  // Only a value can be of the wrong type, so a placeholder is accepted wherever a blank is.
+  claim if fails {
+    any at, attribute in attributes {
+      cells.get(at) is some(cell)
+        and not is_gap(cell, attribute)
+        and attribute.kind.parse(cell) is none
+    }
+  }
 
   var readings: Readings = List.filled(attributes.size, none)
   for at, Attribute { name, kind, placeholders } in attributes {
