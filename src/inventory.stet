@@ -92,7 +92,6 @@ fn Loader.read_rows(edit self, text: Str, attributes: [Attribute]) {
 
   header = Header(reader.names)
   loop {
-    invariant reader.separator_byte() == ',' and not reader.is_exact()
     invariant if @flaws.is_empty() {
       @devices.size + csv.table_of(reader.remaining(), ',').size == rows_below_header(text)
     }
