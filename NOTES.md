@@ -1,19 +1,10 @@
 # Notes
 
-## Open questions
-- **Is a wave's percentage on top of the earlier waves, or does it include them?** SPEC.md leaves
-  overlap to the builder. Here it includes them, so 5%, 25% and 100% is a staged rollout, and a
-  second 10% wave with the same condition takes nobody.
-- **Raising an early wave moves devices out of later ones.** A device is updated once, by the first
-  wave that takes it. We read "only ever adds devices to it" as being about the raised wave and the
-  rollout as a whole.
-- **Should one bad inventory row stop the run?** Here it does, and nothing is selected. Skipping the
-  row, or treating its value as missing, would hide a broken export. So "enlarging the inventory
-  never changes who is picked" is about inventories that are accepted.
-
 ## Rules that must always hold
-1. Raising a wave's percentage only ever adds devices to it, and drops nobody from the rollout.
-2. Reordering or enlarging the inventory never changes whether a device is picked, or by which wave.
+1. Raising a wave's percentage only ever adds devices to it, and drops nobody from the rollout. It may
+   move devices into that wave from later ones.
+2. Reordering or enlarging the inventory never changes whether a device is picked, or by which wave,
+   so long as it's still accepted. One bad row stops the whole run.
 3. A comparison on a missing attribute is unknown, and stays unknown when it's negated. No device is
    picked on an unknown condition.
 4. A type mistake is rejected, with its location, before anything is selected.
@@ -36,7 +27,8 @@
 - An id can't have a control character or a mark that changes the direction of text.
 - A row with more or fewer cells than the header is refused, and so is a header that repeats a name.
 - An empty line isn't a row. A row repeats the header only if it has all of its names, including
-  those of ignored columns, with or without a byte-order mark. Any other row may have the id `id`.
+  those of ignored columns, with or without a byte-order mark. That's decided before
+  placeholders are looked at. Any other row may have the id `id`.
 - A name has ASCII letters, digits, `_` and `-`, starts with a letter or `_`, and isn't a keyword.
   Attributes and `let`s share one set of names, and waves have their own.
 - A rollout file needs at least one wave, and a list at least one value.

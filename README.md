@@ -168,7 +168,8 @@ any of these results into text.
 the lists, the summary and the explanation with a separate model (src/model.tests). They plant type
 mistakes in those files and check each location, read generated inventories back, and check versions
 and buckets against models too. test/large.py runs the built program on 200,000 devices, and
-test/growth.py checks that its time grows in step with long lists of choices, attributes and waves.
+test/growth.py checks that its time grows in step with long lists of choices, placeholders,
+attributes and waves.
 
 **Checked at run time:** outside the evaluation of conditions, the program isn't proved free of
 crashes. An index or a sum that went out of range there would stop it.
