@@ -1,8 +1,8 @@
 # Notes
 
 ## Rules that must always hold
-1. Raising a wave's percentage only ever adds devices to it, and drops nobody from the rollout. It may
-   move devices into that wave from later ones.
+1. Raising a wave's percentage only ever adds devices to it, and drops nobody from the rollout. It
+   may move devices into that wave from later ones.
 2. Reordering or enlarging the inventory never changes whether a device is picked, or by which wave,
    so long as it's still accepted. One bad row stops the whole run.
 3. A comparison on a missing attribute is unknown, and stays unknown when it's negated. No device is

@@ -136,8 +136,8 @@ location of a mistake, that a correct file is accepted, and that the deepest nes
   its trimmed cell is empty or is a placeholder of its attribute, and such a cell is never refused
   for its type.
 
-Recognizing a repeated header is only tested. So are trimming the cells, telling which are blank,
-finding each column, and the line that an error gives.
+Recognizing a repeated header is only tested. So are splitting a row into cells, trimming them,
+telling which are blank, finding each column, and the line that an error gives.
 
 **Proved of errors in either file:** the message that's kept for each is at most 400 bytes, however
 long the input that it quotes.
