@@ -13,6 +13,10 @@
 7. A declared placeholder gives the same answers as a blank cell.
 8. An inventory that's cut off partway through a line never selects anybody.
 9. Every row of an accepted inventory is exactly one device, and a header is never one.
+10. Applying `diff`'s rows to OLD's list gives exactly NEW's list, and no row is for a device that
+    didn't change.
+11. `diff --sent` never lists a device that has gone out, and leaves out no other that NEW selects.
+12. On one inventory, an edit that only raises percentages always passes `diff --only-adds`.
 
 ## Other rules
 - Ids and text are compared exactly, so case matters. Only `true` and `false` in the inventory may
@@ -26,9 +30,10 @@
   space, since no cell could match it.
 - An id can't have a control character or a mark that changes the direction of text.
 - A row with more or fewer cells than the header is refused, and so is a header that repeats a name.
-- An empty line isn't a row. A row repeats the header only if it has all of its names, including
-  those of ignored columns, with or without a byte-order mark. That's decided before
-  placeholders are looked at. Any other row may have the id `id`.
+- An empty line isn't a row. A row repeats the header if it has just the header's names, including
+  those of ignored columns. If the rollout file declares any attribute, so does a row of any length
+  whose cells include `id` and every declared name. Either may follow a byte-order mark, and it's
+  decided before placeholders are looked at. Any other row may have the id `id`.
 - A name has ASCII letters, digits, `_` and `-`, starts with a letter or `_`, and isn't a keyword.
   Attributes and `let`s share one set of names, and waves have their own.
 - A rollout file needs at least one wave, and a list at least one value.
@@ -40,7 +45,12 @@
 - A version has no leading `v`, and each of its numbers is below 2^63. `2.4.0-rc.1` is below
   `2.4.0`.
 - Waves are listed in the file's order, and each wave's ids in byte order.
-- Giving `--wave` twice is a wrong command line, even with the same wave.
+- Giving an option twice is a wrong command line, even with the same value.
+- `diff` refuses options that don't go together before it reads any file. It looks for the waves of
+  `--sent` and `--wave` once both rollout files are accepted, and before it reads an inventory.
+- Without `--old-inventory`, the one inventory has to be acceptable to both rollout files.
+- `--only-adds` judges every device, even with `--sent` or `--wave`. The first that it names is the
+  first in byte order.
 - Only one syntax error is reported, and a stray character or unclosed text comes before any other.
   Other mistakes are reported together, up to 20, with one for each bad comparison or row. The
   inventory isn't read until the rollout file has none, nor past a row that isn't valid CSV or has
