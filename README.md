@@ -101,6 +101,7 @@ bucket, so percentages are running totals: with one condition, waves of 5%, 25% 
 declared attribute, and other columns are ignored. Cells are trimmed, and a blank one is missing.
 A missing or repeated id, or a value of the wrong type, is reported with its line and stops the run.
 So is a row that has just the header's names, in any order, as when two exports are joined by `cat`.
+If any attribute is declared, so is a row whose cells include `id` and every declared name.
 It's held in memory: a million devices with three attributes took 2 seconds and 440 MB to `run`.
 
 An inventory whose last line has no line break is refused, since it may have been cut off. **A cut

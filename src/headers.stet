@@ -3,18 +3,28 @@ import csv
 import unicode
 import ./values
 
-pub type Header { sorted_names: List<Text> }
+pub type Header { sorted_names: List<Text>, needed_names: Set<Text> }
 
-pub fn Header.new(names: [Text]) -> Header { Header { sorted_names: trimmed_and_sorted(names) } }
+// `needed_names` are the columns that the rollout reads, which are `id` and those that it declares.
+pub fn Header.new(names: [Text], needed_names: [Text]) -> Header {
+  Header { sorted_names: trimmed_and_sorted(names), needed_names: Set.of(needed_names) }
+}
 
-// Says whether the row has just the header's names, in any order, after any byte-order mark.
+// Says whether the row is a header too, after any byte-order mark.
 pub fn Header.is_repeated_by(self, row: [Text]) -> Bool {
   // Every header names `id`, so few rows need sorting.
   if not row.any(cell => unicode.trim(cell).ends_with("id")) { return false }
 
   var unmarked = copy row
   unmarked[0] = without_marks(row[0])
-  trimmed_and_sorted(row) == @sorted_names or trimmed_and_sorted(unmarked) == @sorted_names
+  @is_named_by(row) or @is_named_by(unmarked)
+}
+
+// Says whether the cells are just the header's names, or include all that are needed, in any order.
+// If only `id` is needed, that isn't enough to tell a header from a device.
+fn Header.is_named_by(self, row: [Text]) -> Bool {
+  cells = trimmed_and_sorted(row)
+  cells == @sorted_names or (@needed_names.size > 1 and Set.of(cells).has_all(@needed_names))
 }
 
 // The same, for a line that wasn't valid CSV. A byte-order mark may only come before a quote at the

@@ -90,7 +90,7 @@ fn Loader.read_rows(edit self, text: Str, attributes: [Attribute]) {
 
   if not @flaws.is_empty() { return }
 
-  header = Header(reader.names)
+  header = Header(reader.names, attributes.map(attribute => attribute.name))
   loop {
     invariant if @flaws.is_empty() {
       @devices.size + csv.table_of(reader.remaining(), ',').size == rows_below_header(text)

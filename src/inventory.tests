@@ -157,25 +157,33 @@ test "a cell is missing just when it's blank or one of its own attribute's place
 }
 
 // The header has a column that's ignored, and two with no name.
-test "a row is refused as a header just when it has the header's names, however it's written" {
+test "a row is refused as a header just when it has the header's or the declared names" {
+  columns = attributes[..each(1, 2)]
   names: List<Text> = ["id", "region", "notes", "", ""]
   words: List<Text> = ["id", "region", "notes", "", "ID"]
   mark = each("", "\u{feff}", "\u{feff}\u{feff}")
   (opening, closing) = each(("", ""), (" ", "\u{a0}"), ("\"", "\""), ("\" ", " \""))
   for n in 0..words.size.pow(4) {
     cells = List.filled_by(4, at => words[n / words.size.pow(at) % words.size]) + [""]
-    is_header = names.all(name => cells.count(cell => cell == name) == names.count(o => o == name))
+    is_same = names.all(name => cells.count(cell => cell == name) == names.count(o => o == name))
+    is_header = is_same or (columns.size == 2 and cells.has("id") and cells.has("region"))
     row = cells.map(cell => "{opening}{cell}{closing}").join(",")
     text = "{names.join(",")}\na,\"e\nu\",,,\n{mark}{row}\r\nb,us,,,\n"
-    found = flaws(text, attributes[..2])
+    found = flaws(text, columns)
     if is_header {
       expect found == ["f:4: error: this row repeats the header"]
     } else if mark == "" and cells[0] != "" {
-      expect read(text, attributes[..2]).map(device => device.id) == ["a", cells[0], "b"]
+      expect read(text, columns).map(device => device.id) == ["a", cells[0], "b"]
     } else {
       expect not found.any(flaw => flaw.contains("repeats"))
     }
   }
+}
+
+test "a header with other ignored columns is refused, if it has every declared name" {
+  row = each("battery,region,id,comment", "battery,id,region", "\u{feff}\"id\",x,region,y,battery")
+  expect flaws("id,region,battery,notes\n{row}\n") == ["f:2: error: this row repeats the header"]
+  expect read("id,region,battery,notes\nid,region,1,Battery\n", attributes).size == 1
 }
 
 test "a repeated header is named as one, and not for its id or its values" {

@@ -307,6 +307,15 @@ test "two exports that were joined by cat select nobody" with scenarios {
   })
 }
 
+test "joined exports select nobody, even if an ignored column has another name" with scenarios {
+  with_tool(() => {
+    write_file("plan", `release "r" attribute region: text wave a: 100% where region != "eu"`)
+    write_file("fleet", "id,region,notes\na,us,x\nregion,id,comment\neu,b,y\n")
+    expect run_command("run plan fleet")
+      == refused(1, "fleet:3: error: this row repeats the header")
+  })
+}
+
 test "a wave for one build doesn't pick a device on another" with scenarios {
   with_tool(() => {
     write_file(
