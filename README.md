@@ -108,6 +108,25 @@ An inventory whose last line has no line break is refused, since it may have bee
 between two rows can't be seen:** the devices after it are just left out, so compare the total in
 `summary` with the size of your fleet.
 
+## Editing a live rollout
+
+`out/rollout diff OLD NEW INVENTORY` shows what changes if the rollout file OLD is replaced by NEW.
+Each selects just as `run` would. With `--old-inventory FILE`, OLD is run on that earlier export
+instead. One of the inventories may be `-`. The files are checked in the order OLD, NEW, OLD's
+inventory, NEW's, and the first that's refused stops the command, as it would stop `run`.
+
+It prints a CSV row for each device whose wave differs, with ids in byte order. Devices are matched
+by id, and waves by name alone.
+
+    id,change,from,to,why
+    a,moved,rest,early,taken earlier
+    b,dropped,rest,,unknown
+    c,added,,rest,beyond share
+
+`why` says why NEW doesn't put the device in its `from` wave, or for one that's added, why OLD didn't
+put it in its `to` wave. It's `no such device` if that side's inventory lacks it, else `no such wave`
+if that side lacks the wave, else the column where `summary` counts it.
+
 ## What's proved, and what's tested
 
 The proofs start from the parsed rollout file and the inventory's rows and cells, and stop at the

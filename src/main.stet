@@ -2,6 +2,7 @@
 import cli
 import io
 import system
+import ./changes { Side }
 import ./checker
 import ./explanations
 import ./inventory
@@ -15,13 +16,20 @@ type Command =
   | run(rollout: cli.File, inventory: cli.FileOrDash, RunOptions)  // list the selected devices
   | summary(rollout: cli.File, inventory: cli.FileOrDash)  // count the devices in each wave
   | explain(rollout: cli.File, inventory: cli.FileOrDash, id: Text)  // explain a device's outcome
+  // show what an edit to a rollout file changes
+  | diff(old_rollout: cli.File, new_rollout: cli.File, inventory: cli.FileOrDash, DiffOptions)
 
 data RunOptions {
   wave: Text?,  // print only this wave's ids, one on each line
 }
 
+data DiffOptions {
+  old_inventory: cli.FileOrDash?,  // run the old rollout on this earlier export
+}
+
 Command is cli.Cli
 RunOptions is cli.Cli { wave as "--wave NAME" }
+DiffOptions is cli.Cli { old_inventory as "--old-inventory FILE" }
 
 // Each case holds the message for the user.
 type Failure = rejected(Text) | cannot_run(Text) | output_lost(Text)
@@ -44,7 +52,14 @@ fn load_rollout(file: cli.File) -> Rollout {
 }
 
 fn load_devices(file: cli.FileOrDash, rollout: Rollout) -> List<Device> {
-  bytes = io.reader_or_stdin(file.path()).read_all() catch e { fail Failure.cannot_run("{e}") }
+  parse_devices(file, read_export(file), rollout)
+}
+
+fn read_export(file: cli.FileOrDash) -> List<u8> {
+  io.reader_or_stdin(file.path()).read_all() catch e { fail Failure.cannot_run("{e}") }
+}
+
+fn parse_devices(file: cli.FileOrDash, bytes: [u8], rollout: Rollout) -> List<Device> {
   text = bytes.utf8()
     else decode_cut(bytes)
     else fail Failure.cannot_run("{file.text()} isn't UTF-8 text")
@@ -56,6 +71,30 @@ fn load_devices(file: cli.FileOrDash, rollout: Rollout) -> List<Device> {
 // Accepts UTF-8 that stops inside a character, so that it's reported as any other cut is.
 fn decode_cut(bytes: [u8]) -> Text? {
   if bytes.trim_partial_char().utf8() is none { none } else { bytes.utf8_lossy() }
+}
+
+fn diff(
+  old_file: cli.File,
+  new_file: cli.File,
+  fleet: cli.FileOrDash,
+  options: DiffOptions,
+) -> Text {
+  if options.old_inventory is some(earlier) and earlier.text() == "-" and fleet.text() == "-" {
+    fail Failure.cannot_run("only one of the inventories can be -")
+  }
+
+  old_rollout = load_rollout(old_file)
+  new_rollout = load_rollout(new_file)
+  (old_devices, new_devices) = if options.old_inventory is some(earlier) {
+    (load_devices(earlier, old_rollout), load_devices(fleet, new_rollout))
+  } else {
+    bytes = read_export(fleet)  // It may be a pipe, which can only be read once.
+    (parse_devices(fleet, bytes, old_rollout), parse_devices(fleet, bytes, new_rollout))
+  }
+
+  before = Side(old_rollout, old_devices)
+  after = Side(new_rollout, new_devices)
+  reports.change_list(changes.between(before, after))
 }
 
 // Returns the whole output, so that a command that fails prints none of it.
@@ -84,6 +123,8 @@ fn answer(command: Command) -> Text {
         else fail Failure.cannot_run("there's no device with the id {values.quoted(id)}")
       explanations.explain(rollout, device)
     }
+    :diff(old_file, new_file, inventory_file, options) =>
+      diff(old_file, new_file, inventory_file, options)
   }
 }
 

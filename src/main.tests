@@ -397,6 +397,146 @@ test "a reader that goes away ends the tool with 141" with scenarios {
   })
 }
 
+// Writes the rollout files `old` and `new`, which have the same release and attributes.
+fn write_edit(old_waves: [Str], new_waves: [Str]) {
+  top = `release "fw-3" attribute region: text attribute battery: number`
+  write_file("old", "{top}\n{old_waves.join("\n")}")
+  write_file("new", "{top}\n{new_waves.join("\n")}")
+}
+
+const ten_devices = "id,region,battery\nh,us,90\ng,eu,80\nf,us,45\ne,,70\nd,us,60\nc,eu,42\n"
+  + "b,us,\na,us,99\nZ,us,75\n\"q,1\",eu,10\n"
+
+test "diff lists the devices that higher percentages add or bring forward" with scenarios {
+  with_tool(() => {
+    write_edit(
+      [
+        `wave early: 25% where battery >= 40 and region != "eu"`,
+        "wave rest: 60% where battery >= 40",
+      ],
+      [
+        `wave early: 75% where battery >= 40 and region != "eu"`,
+        "wave rest: 80% where battery >= 40",
+      ],
+    )
+    write_file("fleet", ten_devices)
+    expect run_command("diff old new fleet") == printed("""
+      id,change,from,to,why
+      Z,moved,rest,early,taken earlier
+      c,added,,rest,beyond share
+      d,moved,rest,early,taken earlier
+      f,moved,rest,early,taken earlier
+      g,added,,rest,beyond share
+      """)
+    expect run_command("diff old old fleet") == printed("id,change,from,to,why")
+  })
+}
+
+test "each side of a diff reads the inventory by its own declarations" with scenarios {
+  with_tool(() => {
+    write_file(
+      "old",
+      """
+        release "fw-3"
+        attribute region: text
+        attribute battery: number
+        wave abroad: 100% where region != "eu"
+        wave rest: 100% where battery >= 40
+        """,
+    )
+    write_file(
+      "new",
+      """
+        release "fw-3"
+        attribute battery: number
+        attribute region: text missing as ["N/A"]
+        wave abroad: 100% where region != "eu"
+        wave rest: 100% where battery >= 50 or battery is missing
+        """,
+    )
+    export = "id,region,battery\n\"q,1\",N/A,10\nb,N/A,80\nc,eu,45\nd,eu,\ne,us,5\n"
+    expect run_command("diff old new -", input: export) == printed("""
+      id,change,from,to,why
+      b,moved,abroad,rest,unknown
+      c,dropped,rest,,unmatched
+      d,added,,rest,unknown
+      "q,1",dropped,abroad,,unknown
+      """)
+  })
+}
+
+const monday = "id,region,battery\na,us,90\nb,eu,80\nc,eu,10\nd,eu,70\ne,us,50\nh,eu,60\n"
+const tuesday = "battery,id,region\n90,a,us\n,b,eu\n55,c,eu\n50,f,us\n5,g,eu\n61,h,eu\n"
+
+fn write_renamed_wave() {
+  rest = "wave rest: 100% where battery >= 40"
+  write_edit(
+    [`wave pilot: 100% where region == "us"`, rest],
+    [`wave canary: 100% where region == "us"`, rest],
+  )
+  write_file("mon", monday)
+  write_file("tue", tuesday)
+}
+
+test "diff matches devices by id across two exports, and waves by name" with scenarios {
+  (files, input) = each(
+    ("tue --old-inventory mon", ""),
+    ("tue --old-inventory -", monday),
+    ("- --old-inventory mon", tuesday),
+  )
+
+  with_tool(() => {
+    write_renamed_wave()
+    expect run_command("diff old new {files}", input) == printed("""
+      id,change,from,to,why
+      a,moved,pilot,canary,no such wave
+      b,dropped,rest,,unknown
+      c,added,,rest,unmatched
+      d,dropped,rest,,no such device
+      e,dropped,pilot,,no such device
+      f,added,,canary,no such device
+      """)
+  })
+}
+
+test "diff stops at the first file that's refused, just as run does" with scenarios {
+  (command, like) = each(
+    ("bad absent cut --old-inventory binary", "bad cut"),
+    ("absent bad cut", "absent cut"),
+    ("old bad cut --old-inventory binary", "bad cut"),
+    ("old new cut --old-inventory binary", "old binary"),
+    ("old new absent --old-inventory cut", "old cut"),
+    ("old new cut --old-inventory mon", "new cut"),
+    ("old new absent --old-inventory mon", "new absent"),
+    ("plan typed mon", "plan mon"),
+    ("typed plan mon", "typed mon"),
+    ("old typed mon", "typed mon"),
+  )
+
+  with_tool(() => {
+    write_renamed_wave()
+    write_file("bad", `release "r" wave a: 100% where id != 7`)
+    write_file("typed", `release "r" attribute region: number wave a: 100% where true`)
+    write_file("cut", monday.trim())
+    write_file("binary", [0xff])
+    outcome = run_command("diff {command}")
+    expect outcome.exit_code != 0 and outcome == run_command("run {like}")
+  })
+}
+
+test "diff refuses a wrong command line" with scenarios {
+  (arguments, message) = each(
+    ("- --old-inventory -", "only one of the inventories can be -"),
+    ("tue --old-inventory mon --old-inventory mon", "--old-inventory was given twice"),
+  )
+
+  with_tool(() => {
+    write_renamed_wave()
+    outcome = run_command("diff old new {arguments}", input: monday)
+    expect outcome.exit_code == 2 and outcome.stdout == "" and outcome.stderr.contains(message)
+  })
+}
+
 // Changes one byte, or cuts the text there.
 fn damage(original: [u8], position: u16, new_byte: u8?) -> Text {
   var bytes = copy original

@@ -1,6 +1,7 @@
 // Reports on a whole inventory.
 import csv
 import unicode
+import ./changes { Change }
 import ./rollouts { Device, Rollout }
 
 // Lists each selected device beside its wave, as CSV.
@@ -114,4 +115,21 @@ pub fn summary(rollout: Rollout, devices: [Device]) -> Text {
 
   grid = unicode.format_table(rows, [:left, :right, :right, :right, :right, :right, :right])
   "{grid}\nSelected {tallies.sum(counts => counts.taken)} of {devices.size}.\n"
+}
+
+// Lists each device whose wave differs, as CSV.
+pub fn change_list(changed: [Change]) -> Text {
+  var out = csv.Writer.for_programs(',', line_ending: :lf)
+  out.write_row(["id", "change", "from", "to", "why"])
+  for change in changed {
+    out.write_row([
+      change.id,
+      change.kind().name,
+      change.from else "",
+      change.to else "",
+      change.why.text,
+    ])
+  }
+
+  out.take_text()
 }

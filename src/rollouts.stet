@@ -59,7 +59,7 @@ pub fn evaluate_definitions(definitions: [Definition], readings: Readings) -> Li
 }
 
 // How a device stands with one wave, leaving aside the other waves.
-type Standing = unmatched | unknown | beyond_share | within_share
+pub type Standing = unmatched | unknown | beyond_share | within_share
 
 fn Wave.standing(self, readings: Readings, named: [Truth], place: Bucket) -> Standing {
   proved require can_evaluate(@condition, readings, named.size)
@@ -69,6 +69,14 @@ fn Wave.standing(self, readings: Readings, named: [Truth], place: Bucket) -> Sta
     :unknown => :unknown
     :yes => if place < @share { :within_share } else { :beyond_share }
   }
+}
+
+// Looks at just one wave, so it's much cheaper than `outcomes`.
+pub fn Rollout.standing(self, device: Device, wave: Size) -> Standing {
+  proved require applies_to(self, device)
+
+  named = evaluate_definitions(@definitions, device.readings)
+  @waves[wave].standing(device.readings, named, bucket(@release, device.id))
 }
 
 // Returns the position of the wave that takes the device, which is the first that reaches it.
