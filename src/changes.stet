@@ -2,11 +2,12 @@
 // waves by name.
 import ./rollouts { Device, Rollout }
 
-// A rollout with the inventory that it's run on, from before an edit or after it.
+// A rollout with the inventory that it's run on, from before an edit or after it. Its methods take
+// a device by its position, or none if this inventory lacks it.
 pub type Side {
   pub readonly rollout: Rollout,
   pub readonly devices: List<Device>,
-  device_by_id: Map<Text, Size>,
+  takers: List<Size?>,  // Each device's wave.
   wave_by_name: Map<Text, Size>,
 }
   claim rollouts.applies_to_all(@rollout, @devices)
@@ -14,18 +15,14 @@ pub type Side {
 pub fn Side.new(take rollout: Rollout, take devices: List<Device>) -> Side {
   proved require rollouts.applies_to_all(rollout, devices)
 
-  var device_by_id = Map<Text, Size>(), wave_by_name = Map<Text, Size>()
-  for at, device in devices { device_by_id[device.id] = at }
+  takers = devices.map(device => rollout.wave_for(device))
+  var wave_by_name = Map<Text, Size>()
   for at, wave in rollout.waves { wave_by_name[wave.name] = at }
-  Side { rollout, devices, device_by_id, wave_by_name }
+  Side { rollout, devices, takers, wave_by_name }
 }
-
-fn Side.device(self, id: Str) -> read Device? { @devices[try @device_by_id.get(id)] }
 
 // Returns the name of the wave that takes the device.
-fn Side.wave_of(self, id: Str) -> Str? {
-  @rollout.waves[try @rollout.wave_for(try @device(id))].name
-}
+fn Side.wave_of(self, device: Size?) -> Str? { @rollout.waves[try @takers[try device]].name }
 
 // Why a side doesn't put a device in a wave. The last four are columns of the summary.
 pub table Reason | text: Str {
@@ -37,10 +34,10 @@ pub table Reason | text: Str {
   unmatched      | "unmatched"
 }
 
-fn Side.why_not(self, id: Str, wave_name: Str) -> Reason {
-  device = @device(id) else return :no_such_device
+fn Side.why_not(self, device: Size?, wave_name: Str) -> Reason {
+  at = device else return :no_such_device
   wave = @wave_by_name.get(wave_name) else return :no_such_wave
-  match @rollout.standing(device, wave) {
+  match @rollout.standing(@devices[at], wave) {
     :within_share => :taken_earlier
     :beyond_share => :beyond_share
     :unknown => :unknown
@@ -57,23 +54,34 @@ pub fn Change.kind(self) -> Kind {
   if @from is none { :added } else if @to is none { :dropped } else { :moved }
 }
 
-fn change_of(id: Str, before: Side, after: Side) -> Change? {
-  (from, to) = (before.wave_of(id), after.wave_of(id))
+fn change_of(id: Str, before: Side, old_at: Size?, after: Side, new_at: Size?) -> Change? {
+  (from, to) = (before.wave_of(old_at), after.wave_of(new_at))
   if from == to { return none }
-  why = if from is some(wave) { after.why_not(id, wave) } else { before.why_not(id, try to) }
+  why = if from is some(wave) {
+    after.why_not(new_at, wave)
+  } else {
+    before.why_not(old_at, try to)
+  }
+
   Change { id, from, to, why }
 }
 
 // Returns a change for each device whose wave differs, in the order of their ids.
 pub fn between(before: Side, after: Side) -> List<Change> {
-  var changes = List<Change>()
-  for device in before.devices {
-    if change_of(device.id, before, after) is some(change) { changes.push(change) }
+  var new_by_id = Map<Str, Size>()
+  new_by_id.reserve(after.devices.size)
+  for at, device in after.devices { new_by_id[device.id] = at }
+
+  var changes = List<Change>(), is_paired = List.filled(after.devices.size, false)
+  for old_at, device in before.devices {
+    new_at = new_by_id.get(device.id)
+    if new_at is some(at) { is_paired[at] = true }
+    if change_of(device.id, before, old_at, after, new_at) is some(change) { changes.push(change) }
   }
 
-  for device in after.devices {
-    if before.device_by_id.has(device.id) { continue }
-    if change_of(device.id, before, after) is some(change) { changes.push(change) }
+  for new_at, device in after.devices {
+    if is_paired[new_at] { continue }
+    if change_of(device.id, before, none, after, new_at) is some(change) { changes.push(change) }
   }
 
   changes.sort_by(change => change.id)

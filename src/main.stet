@@ -55,14 +55,12 @@ fn load_devices(file: cli.FileOrDash, rollout: Rollout) -> List<Device> {
   parse_devices(file, read_export(file), rollout)
 }
 
-fn read_export(file: cli.FileOrDash) -> List<u8> {
-  io.reader_or_stdin(file.path()).read_all() catch e { fail Failure.cannot_run("{e}") }
+fn read_export(file: cli.FileOrDash) -> Text {
+  bytes = io.reader_or_stdin(file.path()).read_all() catch e { fail Failure.cannot_run("{e}") }
+  bytes.utf8() else decode_cut(bytes) else fail Failure.cannot_run("{file.text()} isn't UTF-8 text")
 }
 
-fn parse_devices(file: cli.FileOrDash, bytes: [u8], rollout: Rollout) -> List<Device> {
-  text = bytes.utf8()
-    else decode_cut(bytes)
-    else fail Failure.cannot_run("{file.text()} isn't UTF-8 text")
+fn parse_devices(file: cli.FileOrDash, text: Str, rollout: Rollout) -> List<Device> {
   inventory.read(text, rollout.attributes) catch unusable {
     fail rejection(unusable.flaws, flaw => flaw.render(file.text()))
   }
@@ -88,8 +86,8 @@ fn diff(
   (old_devices, new_devices) = if options.old_inventory is some(earlier) {
     (load_devices(earlier, old_rollout), load_devices(fleet, new_rollout))
   } else {
-    bytes = read_export(fleet)  // It may be a pipe, which can only be read once.
-    (parse_devices(fleet, bytes, old_rollout), parse_devices(fleet, bytes, new_rollout))
+    text = read_export(fleet)  // It may be a pipe, which can only be read once.
+    (parse_devices(fleet, text, old_rollout), parse_devices(fleet, text, new_rollout))
   }
 
   before = Side(old_rollout, old_devices)
