@@ -132,8 +132,11 @@ fn Plan.stages(self) -> List<Stage> {
   stages
 }
 
-pub fn Plan.text(self) -> Text {
-  var text = "release \"model\"", defined = 0
+// The waves are called w0, w1 and so on, unless `shift` starts them further round.
+fn wave_name(at: Int, shift: Int) -> Text { "w{(at + shift) % 4}" }
+
+pub fn Plan.text(self, release: Str = "model", shift: Int = 0) -> Text {
+  var text = "release \"{release}\"", defined = 0
   for field in Field.all { text.add("\n{field.declaration()}") }
   for at, stage in @stages() {
     for body in stage.definitions {
@@ -141,7 +144,8 @@ pub fn Plan.text(self) -> Text {
       defined += 1
     }
 
-    text.add("\nwave w{at}: {stage.share.text}% where {written(stage.body.rule(), defined)}")
+    condition = written(stage.body.rule(), defined)
+    text.add("\nwave {wave_name(at, shift)}: {stage.share.text}% where {condition}")
   }
 
   text
@@ -241,18 +245,85 @@ pub fn bucket(release: Str, id: Str) -> Int {
   hash % 10_000
 }
 
-pub fn Unit.is_within(self, share: Share) -> Bool { bucket("model", @id) < share.hundredths }
+pub fn Unit.is_within(self, share: Share, release: Str = "model") -> Bool {
+  bucket(release, @id) < share.hundredths
+}
 
 // Each wave in turn takes its units from those that are left. Returns each wave's ids.
-pub fn Plan.picks(self, units: [Unit]) -> List<List<Text>> {
+pub fn Plan.picks(self, units: [Unit], release: Str = "model") -> List<List<Text>> {
   var left = copy units, picks = List<List<Text>>()
   for (rule, share) in @waves() {
-    taken = left.filter(unit => rule.holds(unit) == true and unit.is_within(share))
+    taken = left.filter(unit => rule.holds(unit) == true and unit.is_within(share, release))
     left.retain(unit => not taken.has(unit))
     picks.push(taken.map(unit => unit.id))
   }
 
   picks
+}
+
+// One side of a diff. Two editions may differ in their release, in their waves' names, in which
+// units they have, and in what those report.
+pub data Edition { plan: Plan, is_renamed: Bool, shift: Rank, gaps: Rank, is_later: Bool }
+
+fn Edition.release(self) -> Text {
+  if @is_renamed { "other" } else { "model" }
+}
+
+pub fn Edition.text(self) -> Text { @plan.text(@release(), @shift) }
+
+pub fn Edition.wave_names(self) -> List<Text> {
+  List.filled_by(@plan.stages().size, at => wave_name(at, @shift))
+}
+
+// It's sorted by id.
+pub fn Edition.units(self) -> List<Unit> {
+  all = fleet()
+  units = List.filled_by(all.size, n => {
+    Unit { id: all[n].id, ranks: all[if @is_later { n * 5 % all.size } else { n }].ranks }
+  })
+
+  units.filter(unit => @gaps == 0 or bucket("gaps", unit.id) % 5 != @gaps)
+}
+
+// Returns the wave of each unit that's picked, by its id.
+pub fn Edition.picks(self) -> Map<Text, Text> {
+  var picks = Map<Text, Text>()
+  for at, ids in @plan.picks(@units(), @release()) {
+    for id in ids { picks[id] = wave_name(at, @shift) }
+  }
+
+  picks
+}
+
+fn Edition.why_not(self, unit: Unit?, name: Str) -> Text {
+  found = unit else return "no such device"
+  at = @wave_names().find_where(other => other == name) else return "no such wave"
+  (rule, share) = @plan.waves()[at]
+  holds = rule.holds(found) else return "unknown"
+  if not holds { return "unmatched" }
+  if found.is_within(share, @release()) { "taken earlier" } else { "beyond share" }
+}
+
+// Returns the cells of each row that `diff` lists.
+pub fn differences(before: Edition, after: Edition) -> List<List<Text>> {
+  (old_picks, new_picks) = (before.picks(), after.picks())
+  (old_units, new_units) = (before.units(), after.units())
+  var rows = List<List<Text>>()
+  for Unit { id, .. } in fleet() {
+    from: Text = old_picks.get(id) else ""
+    to: Text = new_picks.get(id) else ""
+    if from == to { continue }
+
+    if from == "" {
+      why = before.why_not(old_units.first_where(unit => unit.id == id), to)
+      rows.push([id, "added", from, to, why])
+    } else {
+      why = after.why_not(new_units.first_where(unit => unit.id == id), from)
+      rows.push([id, if to == "" { "dropped" } else { "moved" }, from, to, why])
+    }
+  }
+
+  rows
 }
 
 // Returns the lines that explain each statement. `verdicts` has the words for each wave.

@@ -1,7 +1,8 @@
 import random
+import ./changes { Side }
 import ./checker
 import ./inventory
-import ./model { Plan, Unit }
+import ./model { Edition, Plan, Unit }
 
 fn load(plan: Plan, units: [Unit]) -> (Rollout, List<Device>) {
   rollout = checker.compile(plan.text())
@@ -49,4 +50,36 @@ test "the summary's counts are the model's" (plan: Plan) {
     expect report.lines()[at + 1].words().list().join(" ")
       == "w{at} {share.text}% {taken} {taken_earlier} {beyond_share} {unknown} {unmatched}"
   }
+}
+
+fn side(edition: Edition, seed: Int) -> Side {
+  var units = edition.units(), rng = random.new(u64(seed))
+  rng.shuffle(edit units)
+  rollout = checker.compile(edition.text())
+  Side(rollout, inventory.read(model.inventory_text(units), rollout.attributes))
+}
+
+test "a diff's rows are the model's, in whatever order the exports are" (
+  was: Edition,
+  now: Edition,
+) {
+  rows = model.differences(was, now).map(cells => "{cells.join(",")}\n")
+  expect change_list(changes.between(side(was, 1), side(now, 2)))
+    == "id,change,from,to,why\n{rows.join("")}"
+}
+
+fn waves_by_id(list: Str) -> Map<Text, Text> {
+  Map.of(csv.rows(list, ',')[1..], row => (row[1], row[0]))
+}
+
+test "a diff's rows turn the old list into the new one" (was: Edition, now: Edition) {
+  (before, after) = (side(was, 1), side(now, 2))
+  var waves = waves_by_id(selection(before.rollout, before.devices))
+  for row in csv.rows(change_list(changes.between(before, after)), ',')[1..] {
+    [id, _, from, to, _] = row else panic("a row has five cells")
+    expect from != to and (waves.swap_remove(id) else "") == from
+    if to != "" { waves[id] = to }
+  }
+
+  expect waves == waves_by_id(selection(after.rollout, after.devices))
 }
