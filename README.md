@@ -127,6 +127,9 @@ by id, and waves by name alone.
 put it in its `to` wave. It's `no such device` if that side's inventory lacks it, else `no such wave`
 if that side lacks the wave, else the column where `summary` counts it.
 
+**`--counts`** prints a table instead, of how many devices each wave has in OLD and in NEW, and how
+many joined it and left it. NEW's waves come first, and then those that only OLD has.
+
 ## What's proved, and what's tested
 
 The proofs start from the parsed rollout file and the inventory's rows and cells, and stop at the

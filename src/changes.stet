@@ -24,6 +24,16 @@ pub fn Side.new(take rollout: Rollout, take devices: List<Device>) -> Side {
 // Returns the name of the wave that takes the device.
 fn Side.wave_of(self, device: Size?) -> Str? { @rollout.waves[try @takers[try device]].name }
 
+// Returns how many devices each wave takes, in the order of the waves.
+pub fn Side.wave_sizes(self) -> Map<Text, Int> {
+  var sizes = Map.of(@rollout.waves, wave => (wave.name, 0))
+  for device in 0..@devices.size {
+    if @wave_of(device) is some(name) { sizes.increment(name) }
+  }
+
+  sizes
+}
+
 // Why a side doesn't put a device in a wave. The last four are columns of the summary.
 pub table Reason | text: Str {
   no_such_device | "no such device"

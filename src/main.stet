@@ -25,6 +25,7 @@ data RunOptions {
 
 data DiffOptions {
   old_inventory: cli.FileOrDash?,  // run the old rollout on this earlier export
+  counts: Bool,                    // count the changes in each wave, and don't list them
 }
 
 Command is cli.Cli
@@ -92,7 +93,12 @@ fn diff(
 
   before = Side(old_rollout, old_devices)
   after = Side(new_rollout, new_devices)
-  reports.change_list(changes.between(before, after))
+  changed = changes.between(before, after)
+  if options.counts {
+    reports.change_counts(before, after, changed)
+  } else {
+    reports.change_list(changed)
+  }
 }
 
 // Returns the whole output, so that a command that fails prints none of it.
@@ -140,11 +146,29 @@ fn run(command: Command) {
   }
 }
 
+fn read_command() -> Command {
+  command = cli.read<Command>("rollout", reject_repeats: true)
+
+  // `reject_repeats` only covers the options that take a value.
+  var flags = Set<Text>()
+  for word in Env.args() {
+    if word == "--" { break }
+    if not word.starts_with("--") { continue }
+    if flags.has(word) {
+      fail cli.invalid("rollout", "{system.unquoted_line(word)} was given twice")
+    }
+
+    flags.add(word)
+  }
+
+  command
+}
+
 fn main() -> u8 {
   // Apart from the help, all that's printed goes through `run`, and so is covered by its claims.
   claim never uses Stdout except [run, cli.read, cli.report]
 
-  command = cli.read<Command>("rollout", reject_repeats: true) catch e { return cli.report(e) }
+  command = read_command() catch e { return cli.report(e) }
   run(command) catch failure {
     return match failure {
       :rejected(errors) => {

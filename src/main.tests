@@ -499,6 +499,20 @@ test "diff matches devices by id across two exports, and waves by name" with sce
   })
 }
 
+test "--counts has the new waves, and then those that are gone" with scenarios {
+  with_tool(() => {
+    write_renamed_wave()
+    expect run_command("diff old new tue --old-inventory - --counts", input: monday) == printed("""
+      wave    old  new  joined  left
+      canary    0    2       2     0
+      rest      3    2       1     2
+      pilot     2    0       0     2
+
+      Added 2, moved 1, dropped 3.
+      """)
+  })
+}
+
 test "diff stops at the first file that's refused, just as run does" with scenarios {
   (command, like) = each(
     ("bad absent cut --old-inventory binary", "bad cut"),
@@ -524,10 +538,19 @@ test "diff stops at the first file that's refused, just as run does" with scenar
   })
 }
 
+test "after --, the same word may name both rollout files" with scenarios {
+  with_tool(() => {
+    write_file("--counts", example_rollout)
+    expect run_command("diff --counts -- --counts --counts fleet")
+      == run_command("diff --counts plan plan fleet")
+  })
+}
+
 test "diff refuses a wrong command line" with scenarios {
   (arguments, message) = each(
     ("- --old-inventory -", "only one of the inventories can be -"),
     ("tue --old-inventory mon --old-inventory mon", "--old-inventory was given twice"),
+    ("tue --counts --counts", "--counts was given twice"),
   )
 
   with_tool(() => {

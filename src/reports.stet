@@ -1,7 +1,7 @@
 // Reports on a whole inventory.
 import csv
 import unicode
-import ./changes { Change }
+import ./changes { Change, Side }
 import ./rollouts { Device, Rollout }
 
 // Lists each selected device beside its wave, as CSV.
@@ -132,4 +132,31 @@ pub fn change_list(changed: [Change]) -> Text {
   }
 
   out.take_text()
+}
+
+// Shows each wave's size before and after an edit, and how many devices joined it and left it.
+pub fn change_counts(before: Side, after: Side, changed: [Change]) -> Text {
+  var joined = Map<Text, Int>(), left = Map<Text, Int>()
+  for change in changed {
+    if change.to is some(wave) { joined.increment(wave) }
+    if change.from is some(wave) { left.increment(wave) }
+  }
+
+  (old_sizes, new_sizes) = (before.wave_sizes(), after.wave_sizes())
+  var rows: List<List<Text>> = [["wave", "old", "new", "joined", "left"]]
+  for wave in new_sizes.keys() + old_sizes.keys().filter(wave => not new_sizes.has(wave)) {
+    rows.push([
+      wave,
+      "{old_sizes.get(wave) else 0}",
+      "{new_sizes.get(wave) else 0}",
+      "{joined.get(wave) else 0}",
+      "{left.get(wave) else 0}",
+    ])
+  }
+
+  grid = unicode.format_table(rows, [:left, :right, :right, :right, :right])
+  added = changed.count(change => change.kind() == :added)
+  moved = changed.count(change => change.kind() == :moved)
+  dropped = changed.count(change => change.kind() == :dropped)
+  "{grid}\nAdded {added}, moved {moved}, dropped {dropped}.\n"
 }

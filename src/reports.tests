@@ -1,5 +1,4 @@
 import random
-import ./changes { Side }
 import ./checker
 import ./inventory
 import ./model { Edition, Plan, Unit }
@@ -82,4 +81,25 @@ test "a diff's rows turn the old list into the new one" (was: Edition, now: Edit
   }
 
   expect waves == waves_by_id(selection(after.rollout, after.devices))
+}
+
+test "a diff's counts are the model's" (was: Edition, now: Edition) {
+  (old_picks, new_picks, rows) = (was.picks(), now.picks(), model.differences(was, now))
+  var names = now.wave_names()
+  for name in was.wave_names() { names.push_unique(name) }
+
+  var expected: List<Text> = ["wave old new joined left"]
+  for name in names {
+    old_ids = Set.of(old_picks.keys().filter(id => old_picks[id] == name))
+    new_ids = Set.of(new_picks.keys().filter(id => new_picks[id] == name))
+    (joined, left) = (new_ids.difference(old_ids), old_ids.difference(new_ids))
+    expected.push("{name} {old_ids.size} {new_ids.size} {joined.size} {left.size}")
+  }
+
+  totals = ["added", "moved", "dropped"].map(kind => rows.count(row => row[1] == kind))
+  expected.append(["", "Added {totals[0]}, moved {totals[1]}, dropped {totals[2]}."])
+
+  (before, after) = (side(was, 1), side(now, 2))
+  report = change_counts(before, after, changes.between(before, after))
+  expect report.lines().map(line => line.words().list().join(" ")) == expected
 }
