@@ -130,6 +130,15 @@ if that side lacks the wave, else the column where `summary` counts it.
 **`--counts`** prints a table instead, of how many devices each wave has in OLD and in NEW, and how
 many joined it and left it. NEW's waves come first, and then those that only OLD has.
 
+**`--sent WAVE`** says that OLD's waves, from its first through WAVE, have gone out. It prints what's
+still to be sent, which is what `run NEW INVENTORY` prints, less the devices that have gone out.
+Adding `--wave NAME` prints only the ids that are left in NEW's wave NAME. It can't go with
+`--counts`.
+
+**`--sent` knows only what OLD selects from its inventory,** and not what was really sent. So give it
+the export that was used then, by `--old-inventory`. With a later export, a device whose readings
+have changed could be sent the update twice, or not at all.
+
 ## What's proved, and what's tested
 
 The proofs start from the parsed rollout file and the inventory's rows and cells, and stop at the

@@ -97,3 +97,14 @@ pub fn between(before: Side, after: Side) -> List<Change> {
   changes.sort_by(change => change.id)
   changes
 }
+
+// Returns the devices of `after` that haven't gone out, if the waves of `before` up to and
+// including `last_sent` have. Leaving the others out doesn't change where a rollout puts these.
+pub fn unsent(before: Side, last_sent: Size, after: Side) -> List<Device> {
+  var sent = Set<Str>()
+  for at, device in before.devices {
+    if before.takers[at] is some(wave) and wave <= last_sent { sent.add(device.id) }
+  }
+
+  after.devices.filter(device => not sent.has(device.id))
+}

@@ -25,12 +25,19 @@ data RunOptions {
 
 data DiffOptions {
   old_inventory: cli.FileOrDash?,  // run the old rollout on this earlier export
-  counts: Bool,                    // count the changes in each wave, and don't list them
+  counts: Bool,  // count the changes in each wave, and don't list them
+  sent: Text?,  // list what's still to be sent, if the old waves have gone out through this one
+  wave: Text?,  // with --sent, print only the ids that are left in this new wave
 }
+  where not counts or sent is none, "--counts can't be given with --sent",
+    wave is none or sent is not none, "--wave needs --sent"
 
 Command is cli.Cli
 RunOptions is cli.Cli { wave as "--wave NAME" }
-DiffOptions is cli.Cli { old_inventory as "--old-inventory FILE" }
+
+DiffOptions is cli.Cli {
+  old_inventory as "--old-inventory FILE", sent as "--sent WAVE", wave as "--wave NAME"
+}
 
 // Each case holds the message for the user.
 type Failure = rejected(Text) | cannot_run(Text) | output_lost(Text)
@@ -72,6 +79,12 @@ fn decode_cut(bytes: [u8]) -> Text? {
   if bytes.trim_partial_char().utf8() is none { none } else { bytes.utf8_lossy() }
 }
 
+// `place` ends the message, to say which file was searched if there are two.
+fn find_wave(rollout: Rollout, name: Str, place: Str = "") -> Size {
+  rollout.waves.find_where(wave => wave.name == name)
+    else fail Failure.cannot_run("there's no wave called {values.quoted(name)}{place}")
+}
+
 fn diff(
   old_file: cli.File,
   new_file: cli.File,
@@ -84,6 +97,9 @@ fn diff(
 
   old_rollout = load_rollout(old_file)
   new_rollout = load_rollout(new_file)
+  last_sent = options.sent.map(name => find_wave(old_rollout, name, " in {old_file.text()}"))
+  only_wave = options.wave.map(name => find_wave(new_rollout, name, " in {new_file.text()}"))
+
   (old_devices, new_devices) = if options.old_inventory is some(earlier) {
     (load_devices(earlier, old_rollout), load_devices(fleet, new_rollout))
   } else {
@@ -93,6 +109,12 @@ fn diff(
 
   before = Side(old_rollout, old_devices)
   after = Side(new_rollout, new_devices)
+  if last_sent is some(last) {
+    unsent = changes.unsent(before, last, after)
+    wave = only_wave else return reports.selection(after.rollout, unsent)
+    return reports.wave_members(after.rollout, unsent, wave)
+  }
+
   changed = changes.between(before, after)
   if options.counts {
     reports.change_counts(before, after, changed)
@@ -112,8 +134,7 @@ fn answer(command: Command) -> Text {
       rollout = load_rollout(rollout_file)
       name =
         options.wave else return reports.selection(rollout, load_devices(inventory_file, rollout))
-      wave = rollout.waves.find_where(wave => wave.name == name)
-        else fail Failure.cannot_run("there's no wave called {values.quoted(name)}")
+      wave = find_wave(rollout, name)
       reports.wave_members(rollout, load_devices(inventory_file, rollout), wave)
     }
     :summary(rollout_file, inventory_file) => {

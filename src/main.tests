@@ -513,6 +513,41 @@ test "--counts has the new waves, and then those that are gone" with scenarios {
   })
 }
 
+test "--sent leaves out the devices that have gone out, whichever wave now has them"
+    with scenarios {
+  with_tool(() => {
+    write_edit(
+      [
+        "wave testers: 100% where battery >= 90",
+        "wave early: 50% where battery >= 40",
+        "wave rest: 100% where battery >= 40",
+      ],
+      ["wave early: 75% where battery >= 40", "wave rest: 100% where true"],
+    )
+    write_file("fleet", ten_devices)
+    expect run_command("diff old new fleet --sent early") == printed("""
+      wave,id
+      early,d
+      early,f
+      early,g
+      rest,b
+      rest,c
+      rest,"q,1"
+      """)
+    expect run_command("diff old new fleet --sent testers --wave rest") == printed("b\nc\nq,1")
+    expect run_command("diff old new fleet --sent rest --wave early") == CommandResult {}
+  })
+}
+
+test "--sent goes by the export that was used then" with scenarios {
+  with_tool(() => {
+    write_renamed_wave()
+    expect run_command("diff old new tue --old-inventory mon --sent rest")
+      == printed("wave,id\ncanary,f\nrest,c")
+    expect run_command("diff old new tue --sent rest") == printed("wave,id")
+  })
+}
+
 test "diff stops at the first file that's refused, just as run does" with scenarios {
   (command, like) = each(
     ("bad absent cut --old-inventory binary", "bad cut"),
@@ -551,6 +586,12 @@ test "diff refuses a wrong command line" with scenarios {
     ("- --old-inventory -", "only one of the inventories can be -"),
     ("tue --old-inventory mon --old-inventory mon", "--old-inventory was given twice"),
     ("tue --counts --counts", "--counts was given twice"),
+    ("tue --sent rest --sent=rest", "--sent was given twice"),
+    ("tue --sent rest --wave rest --wave canary", "--wave was given twice"),
+    ("tue --counts --sent rest", "--counts can't be given with --sent"),
+    ("tue --wave rest", "--wave needs --sent"),
+    ("absent --sent canary", `there's no wave called "canary" in old`),
+    ("absent --sent pilot --wave pilot", `there's no wave called "pilot" in new`),
   )
 
   with_tool(() => {

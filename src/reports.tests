@@ -103,3 +103,23 @@ test "a diff's counts are the model's" (was: Edition, now: Edition) {
   report = change_counts(before, after, changes.between(before, after))
   expect report.lines().map(line => line.words().list().join(" ")) == expected
 }
+
+test "what's still to be sent is the new list, less what has gone out" (
+  was: Edition,
+  now: Edition,
+) {
+  (old_picks, new_picks) = (was.picks(), now.picks())
+  (before, after) = (side(was, 1), side(now, 2))
+  for last in 0..was.wave_names().size {
+    gone_out = was.wave_names()[..last + 1]
+    unsent = changes.unsent(before, last, after)
+    var expected = "wave,id\n"
+    for id, wave in new_picks {
+      if not (old_picks.get(id) is some(old_wave) and gone_out.has(old_wave)) {
+        expected.add("{wave},{id}\n")
+      }
+    }
+
+    expect selection(after.rollout, unsent) == expected
+  }
+}
