@@ -40,8 +40,9 @@ condition for one device, as in:
       unknown    region != "eu"  (region is missing)
 
 The exit code is 1 for a mistake in either file, 2 for a wrong command line, an unknown wave or
-device, or a file that can't be read as UTF-8, and 3 if output was lost. With 1 or 2, nothing is
-selected. A closed pipe, as with `| head`, ends it quietly with 141.
+device, or a file that can't be read as UTF-8, 3 if output was lost, and 4 if `diff --only-adds`
+refuses an edit. With 1, 2 or 4, nothing is selected. A closed pipe, as with `| head`, ends it
+quietly with 141.
 
 ## The language
 
@@ -138,6 +139,10 @@ Adding `--wave NAME` prints only the ids that are left in NEW's wave NAME. It ca
 **`--sent` knows only what OLD selects from its inventory,** and not what was really sent. So give it
 the export that was used then, by `--old-inventory`. With a later export, a device whose readings
 have changed could be sent the update twice, or not at all.
+
+**`--only-adds`** is for a script that approves edits, and goes with any of these. If any device is
+dropped, or is moved with a `why` other than `taken earlier`, it prints nothing and exits with 4.
+Standard error gives how many there are, and the first one's id. Without it, differences exit with 0.
 
 ## What's proved, and what's tested
 

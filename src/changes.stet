@@ -64,6 +64,15 @@ pub fn Change.kind(self) -> Kind {
   if @from is none { :added } else if @to is none { :dropped } else { :moved }
 }
 
+// Says whether the device loses its place, which is what `--only-adds` forbids.
+pub fn Change.is_setback(self) -> Bool {
+  match @kind() {
+    :added => false
+    :moved => @why != :taken_earlier
+    :dropped => true
+  }
+}
+
 fn change_of(id: Str, before: Side, old_at: Size?, after: Side, new_at: Size?) -> Change? {
   (from, to) = (before.wave_of(old_at), after.wave_of(new_at))
   if from == to { return none }

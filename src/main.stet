@@ -2,7 +2,7 @@
 import cli
 import io
 import system
-import ./changes { Side }
+import ./changes { Change, Side }
 import ./checker
 import ./explanations
 import ./inventory
@@ -28,6 +28,7 @@ data DiffOptions {
   counts: Bool,  // count the changes in each wave, and don't list them
   sent: Text?,  // list what's still to be sent, if the old waves have gone out through this one
   wave: Text?,  // with --sent, print only the ids that are left in this new wave
+  only_adds: Bool,  // exit with 4 if any device is dropped, or moved but not taken earlier
 }
   where not counts or sent is none, "--counts can't be given with --sent",
     wave is none or sent is not none, "--wave needs --sent"
@@ -40,7 +41,7 @@ DiffOptions is cli.Cli {
 }
 
 // Each case holds the message for the user.
-type Failure = rejected(Text) | cannot_run(Text) | output_lost(Text)
+type Failure = rejected(Text) | cannot_run(Text) | output_lost(Text) | not_only_adds(Text)
 
 // One wrong declaration can cause thousands of errors, which would scroll the first out of sight.
 const max_errors_shown = 20
@@ -85,6 +86,15 @@ fn find_wave(rollout: Rollout, name: Str, place: Str = "") -> Size {
     else fail Failure.cannot_run("there's no wave called {values.quoted(name)}{place}")
 }
 
+fn refuse_setbacks(changed: [Change]) {
+  first = changed.first_where(change => change.is_setback()) else return
+  count = changed.count(change => change.is_setback())
+  noun = if count == 1 { "device" } else { "devices" }
+  fail Failure.not_only_adds(
+    "this edit drops or displaces {count} {noun}, starting with {values.quoted(first.id)}"
+  )
+}
+
 fn diff(
   old_file: cli.File,
   new_file: cli.File,
@@ -109,13 +119,15 @@ fn diff(
 
   before = Side(old_rollout, old_devices)
   after = Side(new_rollout, new_devices)
+  changed = changes.between(before, after)
+  if options.only_adds { refuse_setbacks(changed) }
+
   if last_sent is some(last) {
     unsent = changes.unsent(before, last, after)
     wave = only_wave else return reports.selection(after.rollout, unsent)
     return reports.wave_members(after.rollout, unsent, wave)
   }
 
-  changed = changes.between(before, after)
   if options.counts {
     reports.change_counts(before, after, changed)
   } else {
@@ -198,6 +210,7 @@ fn main() -> u8 {
       }
       :cannot_run(message) => io.report(2, "rollout: {system.unquoted_line(message)}")
       :output_lost(message) => io.report(3, "rollout: {system.unquoted_line(message)}")
+      :not_only_adds(message) => io.report(4, "rollout: {system.unquoted_line(message)}")
     }
   }
 

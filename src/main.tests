@@ -428,6 +428,11 @@ test "diff lists the devices that higher percentages add or bring forward" with 
       f,moved,rest,early,taken earlier
       g,added,,rest,beyond share
       """)
+    for options in ["", "--counts", "--sent early", "--sent early --wave rest"] {
+      expect run_command("diff old new fleet {options} --only-adds")
+        == run_command("diff old new fleet {options}")
+    }
+
     expect run_command("diff old old fleet") == printed("id,change,from,to,why")
   })
 }
@@ -548,6 +553,45 @@ test "--sent goes by the export that was used then" with scenarios {
   })
 }
 
+test "--only-adds refuses a change of the release's name, whatever is to be printed"
+    with scenarios {
+  options = each("", "--counts", "--sent early", "--sent early --wave early")
+  with_tool(() => {
+    rest = """
+      attribute region: text
+      attribute battery: number
+      wave early: 25% where battery >= 40 and region != "eu"
+      wave rest: 60% where battery >= 40
+      """
+    write_file("old", "release \"fw-3\"\n{rest}")
+    write_file("new", "release \"fw-3b\"\n{rest}")
+    write_file(
+      "fleet",
+      "id,region,battery\nth-8,us,90\nth-7,eu,80\nth-6,us,45\nth-5,,70\nth-4,us,60\nth-3,eu,42\n"
+        + "th-2,us,\nth-1,us,99\n",
+    )
+    expect run_command("diff old new fleet {options} --only-adds")
+      == refused(4, `rollout: this edit drops or displaces 2 devices, starting with "th-6"`)
+  })
+}
+
+test "--only-adds counts a device that's moved for any reason but an earlier wave" with scenarios {
+  with_tool(() => {
+    write_renamed_wave()
+    expect run_command("diff old new tue --old-inventory mon --only-adds")
+      == refused(4, `rollout: this edit drops or displaces 4 devices, starting with "a"`)
+
+    write_edit(
+      ["wave a: 100% where battery >= 80", "wave b: 100% where true"],
+      ["wave a: 100% where battery >= 90", "wave b: 100% where true"],
+    )
+    expect run_command("diff old new mon --only-adds")
+      == refused(4, `rollout: this edit drops or displaces 1 device, starting with "b"`)
+    expect run_command("diff new old mon --only-adds")
+      == printed("id,change,from,to,why\nb,moved,b,a,taken earlier")
+  })
+}
+
 test "diff stops at the first file that's refused, just as run does" with scenarios {
   (command, like) = each(
     ("bad absent cut --old-inventory binary", "bad cut"),
@@ -586,6 +630,8 @@ test "diff refuses a wrong command line" with scenarios {
     ("- --old-inventory -", "only one of the inventories can be -"),
     ("tue --old-inventory mon --old-inventory mon", "--old-inventory was given twice"),
     ("tue --counts --counts", "--counts was given twice"),
+    ("tue --only-adds --counts --only-adds", "--only-adds was given twice"),
+    ("tue --only-adds --sent canary", `there's no wave called "canary" in old`),
     ("tue --sent rest --sent=rest", "--sent was given twice"),
     ("tue --sent rest --wave rest --wave canary", "--wave was given twice"),
     ("tue --counts --sent rest", "--counts can't be given with --sent"),

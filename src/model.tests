@@ -275,6 +275,16 @@ pub fn Edition.wave_names(self) -> List<Text> {
   List.filled_by(@plan.stages().size, at => wave_name(at, @shift))
 }
 
+// Gives each wave the share in its position, if that's higher than its own.
+pub fn Edition.raised_to(self, shares: [Share]) -> Edition {
+  var stages = @plan.stages()
+  for at, edit stage in stages {
+    if shares[at].hundredths > stage.share.hundredths { stage.share = shares[at] }
+  }
+
+  Edition { ..self, plan: Plan { first: stages[0], later: copy stages[1..] } }
+}
+
 // It's sorted by id.
 pub fn Edition.units(self) -> List<Unit> {
   all = fleet()

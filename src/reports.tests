@@ -1,7 +1,7 @@
 import random
 import ./checker
 import ./inventory
-import ./model { Edition, Plan, Unit }
+import ./model { Edition, Plan, Share, Unit }
 
 fn load(plan: Plan, units: [Unit]) -> (Rollout, List<Device>) {
   rollout = checker.compile(plan.text())
@@ -122,4 +122,9 @@ test "what's still to be sent is the new list, less what has gone out" (
 
     expect selection(after.rollout, unsent) == expected
   }
+}
+
+test "raising any of the percentages sets no device back" (was: Edition, shares: [Share; 4]) {
+  (before, after) = (side(was, 1), side(was.raised_to(shares), 2))
+  expect not changes.between(before, after).any(change => change.is_setback())
 }
