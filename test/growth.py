@@ -1,19 +1,22 @@
 #!/usr/bin/env python3
 """Checks that the cost of the built program, $PROGRAM, grows in step with the size of its input."""
+import itertools
 import os
 import subprocess
 
 SIZE = 100_000
 
 
-def measure(statements, rows):
+def measure(arguments, statements, rows):
     """Returns the exit code of a run, and the processor time that it took."""
     with open("plan", "w") as plan:
         plan.write(f'release "growth"\n{statements}\n')
+    with open("edited", "w") as edited:
+        edited.write(f'release "edited"\n{statements}\n')
     with open("fleet.csv", "w") as fleet:
         fleet.writelines(f"{row}\n" for row in rows)
 
-    command = [os.environ["PROGRAM"], "run", "plan", "fleet.csv"]
+    command = [os.environ["PROGRAM"], *arguments]
     child = subprocess.Popen(command, stdout=subprocess.DEVNULL)
     _, status, usage = os.wait4(child.pid, 0)
     return os.waitstatus_to_exitcode(status), usage.ru_utime
@@ -64,6 +67,13 @@ def many_definitions_and_waves(size):
     return "\n".join(lines), ["id", "a"]
 
 
+def many_waves_after_the_taker(size):
+    waves = "".join(f"wave {name}: 100% where true\n" for name in names(size))
+    return f"wave first: 50% where true\n{waves}", ["id", *names(size)]
+
+
+COMMANDS = [["run", "plan", "fleet.csv"], ["diff", "plan", "edited", "fleet.csv", "--counts"]]
+
 SHAPES = [
     many_choices,
     many_placeholders,
@@ -72,15 +82,17 @@ SHAPES = [
     long_condition,
     many_attributes,
     many_definitions_and_waves,
+    many_waves_after_the_taker,
 ]
 
 # Ten times the input takes about ten times as long, or a hundred if the work is quadratic.
 failures = []
-for shape in SHAPES:
-    small_code, small = measure(*shape(SIZE // 10))
-    large_code, large = measure(*shape(SIZE))
-    assert small_code == large_code == 0, shape.__name__
+for arguments, shape in itertools.product(COMMANDS, SHAPES):
+    case = f"{arguments[0]} {shape.__name__}"
+    small_code, small = measure(arguments, *shape(SIZE // 10))
+    large_code, large = measure(arguments, *shape(SIZE))
+    assert small_code == large_code == 0, case
     if large > 30 * small + 1:
-        failures.append(f"{shape.__name__}: {large:.2f} s, but {small:.2f} s for a tenth of it")
+        failures.append(f"{case}: {large:.2f} s, but {small:.2f} s for a tenth of it")
 
 assert not failures, failures

@@ -9,9 +9,9 @@ DEVICES = int(sys.argv[1]) if len(sys.argv) > 1 else 200_000
 REGIONS = ["eu", "us", "apac", ""]
 
 
-def rollout(*arguments):
+def rollout(*arguments, stdin=None):
     command = [os.environ["PROGRAM"], *arguments]
-    return subprocess.run(command, check=True, stdout=subprocess.PIPE, text=True).stdout
+    return subprocess.run(command, check=True, input=stdin, stdout=subprocess.PIPE, text=True).stdout
 
 
 def name(number):
@@ -22,14 +22,14 @@ def bucket(number):
     return int(hashlib.sha256(f"large:{name(number)}".encode()).hexdigest()[:8], 16) % 10_000
 
 
-def expected_wave(number):
+def expected_wave(number, abroad=1250, rest=5000):
     if number < 50_000 and number % 5 == 0:
         return "listed"
     if number % 101 < 40 or number % 13 >= 10:
         return None
-    if REGIONS[number % 4] in ("us", "apac") and bucket(number) < 1250:
+    if REGIONS[number % 4] in ("us", "apac") and bucket(number) < abroad:
         return "abroad"
-    return "rest" if bucket(number) < 5000 else None
+    return "rest" if bucket(number) < rest else None
 
 
 with open("fleet.csv", "w") as fleet:
@@ -65,3 +65,26 @@ assert rollout("summary", "plan", "fleet.csv").endswith(f"Selected {len(rows)} o
 explanation = rollout("explain", "plan", "fleet.csv", name(5))
 assert explanation.startswith(f"{name(5)} is in wave listed.\n")
 assert max(len(line) for line in explanation.splitlines()) < 1000
+
+# The edit raises two percentages.
+with open("plan") as plan, open("raised", "w") as raised:
+    raised.write(plan.read().replace("12.5%", "60%").replace("50%", "75%"))
+
+new_waves = [expected_wave(n, abroad=6000, rest=7500) for n in range(DEVICES)]
+changes = [
+    f"{name(n)},moved,{old},{new},taken earlier" if old else f"{name(n)},added,,{new},beyond share"
+    for n, (old, new) in enumerate(zip(waves, new_waves))
+    if old != new
+]
+moved = sum(",moved," in change for change in changes)
+unsent = [name(n) for n in range(DEVICES) if new_waves[n] == "abroad" and waves[n] != "abroad"]
+edit = ["diff", "plan", "raised"]
+
+# Both sides share a pipe here, which can only be read once.
+with open("fleet.csv") as fleet:
+    listed = rollout(*edit, "-", "--only-adds", stdin=fleet.read())
+assert listed.splitlines() == ["id,change,from,to,why", *changes]
+
+counts = rollout(*edit, "fleet.csv", "--counts", "--old-inventory", "fleet.csv")
+assert counts.endswith(f"Added {len(changes) - moved}, moved {moved}, dropped 0.\n")
+assert rollout(*edit, "fleet.csv", "--sent", "abroad", "--wave", "abroad").splitlines() == unsent

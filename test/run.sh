@@ -36,6 +36,11 @@ if [ -c /dev/full ]; then
   expect_text err 'the output is incomplete'
 fi
 
+sed 's/100%/0%/' plan > halted
+printf 'id,region\nc,us\n' | expect_exit 4 "$PROGRAM" diff plan halted - --only-adds
+expect_text err '1 device, starting with "c"'
+test ! -s out
+
 sed 's/"eu"/7/' plan > bad
 expect_exit 1 "$PROGRAM" check bad
 expect_text err 'bad:3:39: error:'
