@@ -107,13 +107,18 @@ pub fn between(before: Side, after: Side) -> List<Change> {
   changes
 }
 
-// Returns the devices of `after` that haven't gone out, if the waves of `before` up to and
-// including `last_sent` have. Leaving the others out doesn't change where a rollout puts these.
-pub fn unsent(before: Side, last_sent: Size, after: Side) -> List<Device> {
+// Returns the ids that are still to be sent in each wave of `after`, if the waves of `before` have
+// gone out through `last_sent`.
+pub fn unsent(before: Side, last_sent: Size, after: Side) -> List<List<Text>> {
   var sent = Set<Str>()
   for at, device in before.devices {
     if before.takers[at] is some(wave) and wave <= last_sent { sent.add(device.id) }
   }
 
-  after.devices.filter(device => not sent.has(device.id))
+  var left = List.filled(after.rollout.waves.size, List<Text>())
+  for at, device in after.devices {
+    if after.takers[at] is some(wave) and not sent.has(device.id) { left[wave].push(device.id) }
+  }
+
+  left.map(ids => ids.sorted())
 }

@@ -119,15 +119,15 @@ fn diff(
 
   before = Side(old_rollout, old_devices)
   after = Side(new_rollout, new_devices)
-  changed = changes.between(before, after)
-  if options.only_adds { refuse_setbacks(changed) }
-
   if last_sent is some(last) {
+    if options.only_adds { refuse_setbacks(changes.between(before, after)) }
     unsent = changes.unsent(before, last, after)
-    wave = only_wave else return reports.selection(after.rollout, unsent)
-    return reports.wave_members(after.rollout, unsent, wave)
+    wave = only_wave else return reports.wave_rows(after.rollout, unsent)
+    return reports.id_lines(unsent[wave])
   }
 
+  changed = changes.between(before, after)
+  if options.only_adds { refuse_setbacks(changed) }
   if options.counts {
     reports.change_counts(before, after, changed)
   } else {

@@ -8,9 +8,14 @@ import ./rollouts { Device, Rollout }
 pub fn selection(rollout: Rollout, devices: [Device]) -> Text {
   proved require rollouts.applies_to_all(rollout, devices)
 
+  wave_rows(rollout, rollout.select(devices))
+}
+
+// `lists` has the ids for each of the rollout's waves.
+pub fn wave_rows(rollout: Rollout, lists: [List<Text>]) -> Text {
   var out = csv.Writer.for_programs(',', line_ending: :lf)
   out.write_row(["wave", "id"])
-  for at, ids in rollout.select(devices) {
+  for at, ids in lists {
     for id in ids { out.write_row([rollout.waves[at].name, id]) }
   }
 
@@ -21,8 +26,12 @@ pub fn selection(rollout: Rollout, devices: [Device]) -> Text {
 pub fn wave_members(rollout: Rollout, devices: [Device], wave: Size) -> Text {
   proved require rollouts.applies_to_all(rollout, devices)
 
+  id_lines(rollout.select(devices)[wave])
+}
+
+pub fn id_lines(ids: [Text]) -> Text {
   var out = ""
-  for id in rollout.select(devices)[wave] { out.add("{id}\n") }
+  for id in ids { out.add("{id}\n") }
   out
 }
 

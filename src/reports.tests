@@ -120,7 +120,7 @@ test "what's still to be sent is the new list, less what has gone out" (
       }
     }
 
-    expect selection(after.rollout, unsent) == expected
+    expect wave_rows(after.rollout, unsent) == expected
   }
 }
 
