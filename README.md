@@ -124,25 +124,28 @@ by id, and waves by name alone.
     b,dropped,rest,,unknown
     c,added,,rest,beyond share
 
-`why` says why NEW doesn't put the device in its `from` wave, or for one that's added, why OLD didn't
-put it in its `to` wave. It's `no such device` if that side's inventory lacks it, else `no such wave`
-if that side lacks the wave, else the column where `summary` counts it.
+`why` says why NEW doesn't put the device in its `from` wave, or for one that's added, why OLD
+didn't put it in its `to` wave. It's `no such device` if that side's inventory lacks it, else `no
+such wave` if that side lacks the wave, else the column where `summary` counts it.
+
+On a million devices it takes about as long as two `run`s, and 800 MB.
 
 **`--counts`** prints a table instead, of how many devices each wave has in OLD and in NEW, and how
 many joined it and left it. NEW's waves come first, and then those that only OLD has.
 
-**`--sent WAVE`** says that OLD's waves, from its first through WAVE, have gone out. It prints what's
-still to be sent, which is what `run NEW INVENTORY` prints, less the devices that have gone out.
-Adding `--wave NAME` prints only the ids that are left in NEW's wave NAME. It can't go with
+**`--sent WAVE`** says that OLD's waves, from its first through WAVE, have gone out. It prints
+what's still to be sent, which is what `run NEW INVENTORY` prints, less the devices that have gone
+out. Adding `--wave NAME` prints only the ids that are left in NEW's wave NAME. It can't go with
 `--counts`.
 
-**`--sent` knows only what OLD selects from its inventory,** and not what was really sent. So give it
-the export that was used then, by `--old-inventory`. With a later export, a device whose readings
+**`--sent` knows only what OLD selects from its inventory,** and not what was really sent. So give
+it the export that was used then, by `--old-inventory`. With a later export, a device whose readings
 have changed could be sent the update twice, or not at all.
 
 **`--only-adds`** is for a script that approves edits, and goes with any of these. If any device is
 dropped, or is moved with a `why` other than `taken earlier`, it prints nothing and exits with 4.
-Standard error gives how many there are, and the first one's id. Without it, differences exit with 0.
+Standard error gives how many there are, and the first one's id. Without it, differences exit with
+0.
 
 ## What's proved, and what's tested
 
@@ -160,7 +163,7 @@ lists and counts that are then printed. They're about runs that finish.
 - No command ever compares values of two types, and evaluating a condition can't crash, except by
   running out of stack or memory.
 - No command prints its answer until the rollout file has been accepted, and the inventory too if
-  it takes one.
+  it takes one. For `diff`, that's on both sides.
 
 Parsing is only tested, and so is how a number, version, boolean or percentage is read. So are the
 location of a mistake, that a correct file is accepted, and that the deepest nesting fits the stack.
@@ -192,7 +195,8 @@ long the input that it quotes.
 - Whether a device is in a wave's list depends only on the rollout and that device, and not on the
   other devices or their order. Each list is sorted.
 - A device is taken by the first wave whose condition is true and whose percentage is above its
-  bucket, and by no other. So 0% takes nobody, and 100% leaves no matching device out of the rollout.
+  bucket, and by no other. So 0% takes nobody, and 100% leaves no matching device out of the
+  rollout.
 - No id is listed twice, in one wave or in two.
 - The outcome that `explain` works out for each wave is "taken" just where the device is listed, and
   any other gives a true reason. In `summary`, a wave's count of taken devices is the length of its
@@ -201,12 +205,27 @@ long the input that it quotes.
 The bucket's formula and its even spread, and the order of versions, are only tested. So is turning
 any of these results into text.
 
+**Proved of `diff`:**
+- There's one row for each device whose wave differs, and for no other, with ids in order. Its
+  `from` and `to` are the waves that `run` lists it under, so applying the rows to OLD's list gives
+  NEW's.
+- Each `why` is the first of the reasons that applies, and agrees with where `summary` counts that
+  device.
+- With `--sent`, each wave has just the ids that `run` lists for it, less those that OLD puts in a
+  wave that has gone out. They're sorted, and none is repeated.
+- On one inventory, raising any number of percentages gives no row that `--only-adds` refuses. If no
+  row is refused, every device that OLD selects is selected by NEW too.
+
+The numbers in `--counts`, a row's `change`, and which moves `--only-adds` refuses are only tested.
+So is acting on the command line: giving each side its files, finding the waves that are named, and
+exiting with 4.
+
 **The tests** generate rollout files with chains of `let`s and every kind of condition, and compare
-the lists, the summary and the explanation with a separate model (src/model.tests). They plant type
-mistakes in those files and check each location, read generated inventories back, and check versions
-and buckets against models too. test/large.py runs the built program on 200,000 devices, and
-test/growth.py checks that its time grows in step with long lists of choices, placeholders,
-attributes and waves.
+the lists, the summary, the explanation and the diff of two files with a separate model
+(src/model.tests). They plant type mistakes in those files and check each location, read generated
+inventories back, and check versions and buckets against models too. test/large.py runs the built
+program on 200,000 devices, and test/growth.py checks that its time grows in step with long lists of
+choices, placeholders, attributes and waves.
 
 **Checked at run time:** outside the evaluation of conditions, the program isn't proved free of
 crashes. An index or a sum that went out of range there would stop it.

@@ -171,6 +171,16 @@ fn run(command: Command) {
     checker.compile returned _ and (command is :check(_) or inventory.read returned _)
   }
 
+  // `diff` needs both of its sides to be accepted.
+  claim before io.with_stdout(_) {
+    if command is :diff(_, _, _, _) {
+      checker.compile.calls.size == 2
+        and inventory.read.calls.size == 2
+        and not checker.compile failed _
+        and not inventory.read failed _
+    }
+  }
+
   claim never uses Stdout except [io.with_stdout]
 
   output = answer(command)

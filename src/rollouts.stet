@@ -71,9 +71,20 @@ fn Wave.standing(self, readings: Readings, named: [Truth], place: Bucket) -> Sta
   }
 }
 
+pub spec fn standing_of(rollout: Rollout, device: Device, wave: Size) -> Standing {
+  truths = named_meanings(rollout.definitions, device.readings)
+  is_within = bucket(rollout.release, device.id) < rollout.waves[wave].share
+  match meaning(rollout.waves[wave].condition, device.readings, truths) {
+    :no => :unmatched
+    :unknown => :unknown
+    :yes => if is_within { :within_share } else { :beyond_share }
+  }
+}
+
 // Looks at just one wave, so it's much cheaper than `outcomes`.
 pub fn Rollout.standing(self, device: Device, wave: Size) -> Standing {
   proved require applies_to(self, device)
+  claim wave < @waves.size and result == standing_of(self, device, wave)
 
   named = evaluate_definitions(@definitions, device.readings)
   @waves[wave].standing(device.readings, named, bucket(@release, device.id))
@@ -145,6 +156,20 @@ pub fn Rollout.outcomes(self, device: Device) -> List<Outcome> {
     :unknown => :unknown
     :unmatched => :unmatched
   })
+}
+
+// A wave that doesn't take a device has the reason that the device's standing gives.
+pub proof fn standing_is_the_reason(rollout: Rollout, device: Device, wave: Size) {
+  require applies_to(rollout, device) and wave < rollout.waves.size
+  require rollout.wave_for(device) returns _ and rollout.wave_for(device) != wave
+
+  claim match rollout.outcomes(device)[wave] {
+    :taken => false
+    :taken_earlier(_) => standing_of(rollout, device, wave) == :within_share
+    :beyond_share => standing_of(rollout, device, wave) == :beyond_share
+    :unknown => standing_of(rollout, device, wave) == :unknown
+    :unmatched => standing_of(rollout, device, wave) == :unmatched
+  }
 }
 
 // Says that the two rollouts differ only in that `after` has raised one wave's percentage.
