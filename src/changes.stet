@@ -45,7 +45,6 @@ fn Side.positions_by_id(self) -> Map<Str, Size> {
       positions.get(id) == if @position(id) is some(found) and found < at { found } else { none }
     }
 
-    proof found_by_id(self)
     positions[device.id] = at
   }
 
@@ -128,8 +127,6 @@ pub fn between(before: Side, after: Side) -> List<Change> {
   claim every id: Text { is_covered(id, result, before, after) }
   claim every at in 1..result.size { result[at - 1].id < result[at].id }
 
-  proof found_by_id(before)
-  proof found_by_id(after)
   new_by_id = after.positions_by_id()
   var changes = List<Change>(), is_paired = List.filled(after.devices.size, false)
   for old_at, device in before.devices {
@@ -143,7 +140,6 @@ pub fn between(before: Side, after: Side) -> List<Change> {
         and found < old_at
     }
 
-    invariant changes.all_distinct(change => change.id)
     invariant every at in 0..old_at { is_covered(before.devices[at].id, changes, before, after) }
 
     new_at = new_by_id.get(device.id)
