@@ -125,8 +125,8 @@ by id, and waves by name alone.
     c,added,,rest,beyond share
 
 `why` says why NEW doesn't put the device in its `from` wave, or for one that's added, why OLD
-didn't put it in its `to` wave. It's `no such device` if that side's inventory lacks it, else `no
-such wave` if that side lacks the wave, else the column where `summary` counts it.
+didn't put it in its `to` wave. It's `no such device` if that side's inventory lacks it, else
+`no such wave` if that side lacks the wave, else the column where `summary` counts it.
 
 On a million devices it takes about as long as two `run`s, and 800 MB.
 
@@ -144,8 +144,8 @@ have changed could be sent the update twice, or not at all.
 
 **`--only-adds`** is for a script that approves edits, and goes with any of these. If any device is
 dropped, or is moved with a `why` other than `taken earlier`, it prints nothing and exits with 4.
-Standard error gives how many there are, and the first one's id. Without it, differences exit with
-0.
+Standard error gives how many there are, and the first one's id. Without this option, differences
+exit with 0.
 
 ## What's proved, and what's tested
 
