@@ -1,22 +1,32 @@
 # Notes
 
+## Open question
+Is it right to hold back a device for which an exclusion is unknown, as when it didn't report its
+batch? The ticket only speaks of a device that meets one. But this one may be in the recalled batch,
+and picking it would break rule 3. So it's in no wave, just as with `and not recalled` on each. It
+isn't called excluded: it counts as `unknown`, or as `unmatched` where a wave's condition is false.
+
 ## Rules that must always hold
 1. Raising a wave's percentage only ever adds devices to it, and drops nobody from the rollout. It
    may move devices into that wave from later ones.
 2. Reordering or enlarging the inventory never changes whether a device is picked, or by which wave,
    so long as it's still accepted. One bad row stops the whole run.
 3. A comparison on a missing attribute is unknown, and stays unknown when it's negated. No device is
-   picked on an unknown condition.
+   picked on an unknown condition, whether that's a wave's or an exclusion's.
 4. A type mistake is rejected, with its location, before anything is selected.
 5. No device is listed twice, in one wave or in two, or is in a wave whose condition it doesn't meet.
 6. The explanation of a device, and the summary's counts, agree with the list.
-7. A declared placeholder gives the same answers as a blank cell.
+7. A declared placeholder gives the same answers as a blank cell, except that a row that looks like a
+   header is refused even if one of its cells is a placeholder.
 8. An inventory that's cut off partway through a line never selects anybody.
 9. Every row of an accepted inventory is exactly one device, and a header is never one.
 10. Applying `diff`'s rows to OLD's list gives exactly NEW's list, and no row is for a device that
     didn't change.
 11. `diff --sent` never lists a device that has gone out, and leaves out no other that NEW selects.
 12. On one inventory, an edit that only raises percentages always passes `diff --only-adds`.
+13. No device that meets an exclusion is in any wave.
+14. Adding an exclusion never selects another device, and never moves one to another wave.
+15. A file with no exclusion gives just the answers that it did before there were exclusions.
 
 ## Other rules
 - Ids and text are compared exactly, so case matters. Only `true` and `false` in the inventory may
@@ -51,6 +61,7 @@
 - Without `--old-inventory`, the one inventory has to be acceptable to both rollout files.
 - `--only-adds` judges every device, even with `--sent` or `--wave`. The first that it names is the
   first in byte order.
+- Renaming a wave that has devices fails `--only-adds`.
 - Only one syntax error is reported, and a stray character or unclosed text comes before any other.
   Other mistakes are reported together, up to 20, with one for each bad comparison or row. The
   inventory isn't read until the rollout file has none, nor past a row that isn't valid CSV or has
