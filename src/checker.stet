@@ -18,7 +18,9 @@ pub fn compile(source: Str) -> Rollout {
   claim if succeeds and syntax.parse(source) returns parsed {
     parsed.release.kind is :string(name)
       and result.release == name
-      and translates_file(parsed.statements, result.attributes, result.definitions, result.waves)
+      and translates_file(
+        parsed.statements, result.attributes, result.definitions, result.exclusions, result.waves,
+      )
   }
 
   program = syntax.parse(source) catch mistake { fail Rejected { mistakes: [mistake] } }
@@ -39,8 +41,8 @@ pub fn compile(source: Str) -> Rollout {
     fail Rejected { mistakes: checker.mistakes.sorted_by(mistake => mistake.span.start) }
   }
 
-  Checker { attributes, definitions, waves, .. } = take checker
-  Rollout { release, attributes, definitions, waves }
+  Checker { attributes, definitions, exclusions, waves, .. } = take checker
+  Rollout { release, attributes, definitions, exclusions, waves }
 }
 
 // What a name stands for, by its position in the rollout.
@@ -49,6 +51,7 @@ type Binding = attribute(Size) | definition(Size)
 type Checker {
   attributes: List<Attribute> = [Attribute { name: "id", kind: :text }],
   definitions: List<Definition> = [],
+  exclusions: List<Condition> = [],
   waves: List<Wave> = [],
   bindings: Map<Text, Binding> = Map.of_pairs([("id", :attribute(0))]),
   wave_names: Set<Text> = Set(),
@@ -70,11 +73,12 @@ spec fn Checker.is_sound(self) -> Bool {
     and @attributes.all(attribute => @bindings.has(attribute.name))
     and @definitions.all(definition => @bindings.has(definition.name))
     and @waves.all(wave => @wave_names.has(wave.name))
-    and rollouts.parts_are_typed(@attributes, @definitions, @waves)
+    and rollouts.parts_are_typed(@attributes, @definitions, @exclusions, @waves)
 }
 
 spec fn Checker.has_read(self, statements: [Statement]) -> Bool {
-  not @mistakes.is_empty() or translates_file(statements, @attributes, @definitions, @waves)
+  not @mistakes.is_empty()
+    or translates_file(statements, @attributes, @definitions, @exclusions, @waves)
 }
 
 spec fn Checker.only_adds_mistakes(self, before: Checker) -> Bool {
@@ -100,6 +104,10 @@ fn Checker.statement(edit self, statement: Statement) {
       condition = @condition(expression)  // The name isn't bound yet, so there can be no cycle.
       @bind(name, :definition(@definitions.size))
       @definitions.push(Definition { name: name.text, condition })
+    }
+    :exclusion(expression) => {
+      condition = @condition(expression)
+      @exclusions.push(condition)
     }
     :wave(name, percentage, expression) => {
       if @wave_names.has(name.text) {

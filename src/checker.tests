@@ -55,6 +55,7 @@ test "a type mistake is pointed out" {
   )
 
   expect refusals("wave a: 5% where {condition}") == [expected]
+  expect refusals("exclude where {condition} wave a: 5% where true") == [expected]
 }
 
 test "a plus is only a build in a version" {
@@ -159,6 +160,18 @@ test "a value that a device could still report can be compared with" {
 test "`as` is still a name" {
   found = refusals(`attribute as: text missing as ["as"] wave as: 5% where as is missing`)
   expect found.is_empty()
+}
+
+test "`exclude` is still a name" {
+  declaration = each("attribute exclude: boolean", "let exclude = beta")
+  expect refusals("{declaration} wave exclude: 5% where exclude exclude where exclude").is_empty()
+}
+
+test "an exclusion may only use the names above it, and isn't a wave" {
+  expect refusals("wave a: 5% where true exclude where ready").is_empty()
+  expect refusals("exclude where late let late = true wave a: 5% where true")
+    == ["late: `late` isn't declared above"]
+  expect refusals("exclude where ready") == [`"r": this release has no waves`]
 }
 
 test "a name may start with an underscore, and waves have their own names" {

@@ -647,6 +647,21 @@ test "diff refuses a wrong command line" with scenarios {
   })
 }
 
+test "check finds a type mistake in an exclusion, and only counts the waves" with scenarios {
+  with_tool(() => {
+    top = "release \"fw-3\"\nattribute battery: number\nwave all: 100% where true\n"
+    write_file("plan", "{top}exclude where battery == \"low\"\n")
+    expect run_command("check plan") == refused(1, """
+      plan:4:26: error: `battery` is a number, but "low" is text
+        | exclude where battery == "low"
+        |                          ^^^^^
+      """)
+
+    write_file("plan", "{top}exclude where battery < 20\n")
+    expect run_command("check plan") == printed("plan: no mistakes in 1 wave")
+  })
+}
+
 // Changes one byte, or cuts the text there.
 fn damage(original: [u8], position: u16, new_byte: u8?) -> Text {
   var bytes = copy original

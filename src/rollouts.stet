@@ -21,6 +21,7 @@ pub data Rollout {
   release: Text,
   attributes: List<Attribute>,
   definitions: List<Definition>,  // Each refers only to those before it.
+  exclusions: List<Condition>,    // Each applies to every wave.
   waves: List<Wave>,
 }
 

@@ -2,7 +2,7 @@ import ./model
 
 fn everyone(shares: [Percent], release: Str = "fw-2.4.0") -> Rollout {
   waves = shares.map(share => Wave { name: "", condition: :constant(true), share })
-  Rollout { release, attributes: [], definitions: [], waves }
+  Rollout { release, attributes: [], definitions: [], exclusions: [], waves }
 }
 
 fn fleet(size: Size) -> List<Device> {

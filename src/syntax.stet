@@ -9,6 +9,7 @@ pub data Program { release: Token, statements: List<Statement> }
 pub type Statement =
   | attribute(name: Token, Declared, placeholders: List<Token>)
   | definition(name: Token, Expression)
+  | exclusion(Expression)
   | wave(name: Token, share: Token, Expression)
 
 pub type Declared = plain(Type) | one_of(List<Token>)
@@ -54,6 +55,9 @@ fn Parser.statement(edit self) -> Statement {
     name = @name()
     @require_next("=")
     :definition(name, @disjunction())
+  } else if @eat("exclude") {  // This isn't a keyword, so it can still be a name.
+    @require_next("where")
+    :exclusion(@disjunction())
   } else if @eat("wave") {
     name = @name()
     @require_next(":")

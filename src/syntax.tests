@@ -43,6 +43,7 @@ test "each kind of statement" {
     attribute region: one of ["eu", "us"] missing as ["N/A"]
     wave canary: 0.5%
       where true
+    exclude where a or b
     """)
 
   expect program.release.kind == :string("fw")
@@ -50,6 +51,7 @@ test "each kind of statement" {
     :attribute(_, :plain(:version), []),
     :attribute(_, :one_of([_, _]), [_]),
     :wave(_, _, :alone(_)),
+    :exclusion(:any_of([_, _])),
   ]
 }
 
@@ -64,6 +66,12 @@ test "a mistake in the syntax says what was expected" {
     ("wave a: 5 where true", "where: expected `%`, but found the keyword `where`"),
     ("wave a: 5%", ": expected `where`, but found the end of the file"),
     ("wave a: half", "half: expected a percentage, such as `5%`, but found `half`"),
+    ("exclude beta", "beta: expected `where`, but found `beta`"),
+    ("exclude where", ": expected a condition, but found the end of the file"),
+    (
+      "let a = b and exclude where c",
+      "where: expected `attribute`, `let` or `wave`, but found the keyword `where`",
+    ),
     ("let in = true", "in: expected a name, but found the keyword `in`"),
     ("let a = b = 1", "=: expected `==` to compare two values, but found `=`"),
     ("let a = (b", ": expected `)`, but found the end of the file"),

@@ -7,6 +7,7 @@ spec fn translates_file(
   statements: [Statement],
   attributes: [Attribute],
   definitions: [Definition],
+  exclusions: [Condition],
   waves: [Wave],
 ) -> Bool {
   last = statements.last()
@@ -15,6 +16,7 @@ spec fn translates_file(
       and only.kind is :text
       and only.placeholders.is_empty()
       and definitions.is_empty()
+      and exclusions.is_empty()
       and waves.is_empty()
 
   above = statements[..statements.size - 1]
@@ -27,7 +29,7 @@ spec fn translates_file(
         and translates_type(declared, attribute.kind)
         and has_texts(attribute.placeholders, listed)
         and keeps_choices(attribute.placeholders, attribute.kind)
-        and translates_file(above, others, definitions, waves)
+        and translates_file(above, others, definitions, exclusions, waves)
     }
     :definition(name, expression) => {
       definition = definitions.last() else return false
@@ -35,7 +37,13 @@ spec fn translates_file(
       definition.name == name.text
         and is_unused(name.text, attributes, others)
         and translates(expression, definition.condition, attributes, others)
-        and translates_file(above, attributes, others, waves)
+        and translates_file(above, attributes, others, exclusions, waves)
+    }
+    :exclusion(expression) => {
+      exclusion = exclusions.last() else return false
+      others = exclusions[..exclusions.size - 1]
+      translates(expression, exclusion, attributes, definitions)
+        and translates_file(above, attributes, definitions, others, waves)
     }
     :wave(name, percentage, expression) => {
       wave = waves.last() else return false
@@ -44,7 +52,7 @@ spec fn translates_file(
         and others.all(other => other.name != name.text)
         and rollouts.parse_percent(percentage.text) == wave.share
         and translates(expression, wave.condition, attributes, definitions)
-        and translates_file(above, attributes, definitions, others)
+        and translates_file(above, attributes, definitions, exclusions, others)
     }
   }
 }

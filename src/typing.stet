@@ -58,14 +58,16 @@ pub spec fn is_typed(condition: Condition, attributes: [Attribute], defined: Int
 pub spec fn parts_are_typed(
   attributes: [Attribute],
   definitions: [Definition],
+  exclusions: [Condition],
   waves: [Wave],
 ) -> Bool {
   (every at, definition in definitions { is_typed(definition.condition, attributes, at) })
+    and (every exclusion in exclusions { is_typed(exclusion, attributes, definitions.size) })
     and every wave in waves { is_typed(wave.condition, attributes, definitions.size) }
 }
 
 pub spec fn is_well_typed(rollout: Rollout) -> Bool {
-  parts_are_typed(rollout.attributes, rollout.definitions, rollout.waves)
+  parts_are_typed(rollout.attributes, rollout.definitions, rollout.exclusions, rollout.waves)
 }
 
 // Says that there's a reading for each attribute, which is missing or has the attribute's type.
