@@ -64,7 +64,7 @@ pub fn Side.wave_sizes(self) -> Map<Text, Int> {
   sizes
 }
 
-// Why a side doesn't put a device in a wave. The last four are columns of the summary.
+// Why a side doesn't put a device in a wave. The last five are columns of the summary.
 pub table Reason | text: Str {
   no_such_device | "no such device"
   no_such_wave   | "no such wave"
@@ -72,6 +72,7 @@ pub table Reason | text: Str {
   beyond_share   | "beyond share"
   unknown        | "unknown"
   unmatched      | "unmatched"
+  excluded       | "excluded"
 }
 
 fn Side.why_not(self, device: Size?, wave_name: Str) -> Reason {
@@ -80,8 +81,9 @@ fn Side.why_not(self, device: Size?, wave_name: Str) -> Reason {
   match @rollout.standing(@devices[at], wave) {
     :within_share => :taken_earlier
     :beyond_share => :beyond_share
-    :unknown => :unknown
+    :maybe_excluded | :unknown => :unknown
     :unmatched => :unmatched
+    :excluded => :excluded
   }
 }
 

@@ -111,6 +111,13 @@ pub fn Condition.evaluate(self, readings: Readings, named: [Truth]) -> Truth {
   }
 }
 
+// Evaluates the conditions as if they were joined by `or`. If there are none, that's false.
+pub fn evaluate_any(parts: [Condition], readings: Readings, named: [Truth]) -> Truth {
+  proved require parts.all(part => can_evaluate(part, readings, named.size))
+
+  combine(parts, :yes, readings, named)
+}
+
 // One part that's `decisive` settles an `and` or an `or`, even if other parts are unknown.
 fn combine(parts: [Condition], decisive: Truth, readings: Readings, named: [Truth]) -> Truth {
   require decisive != :unknown

@@ -26,7 +26,7 @@ spec fn Side.has_reason(self, id: Str, name: Str, why: Reason) -> Bool {
   if @rollout.waves.all(wave => wave.name != name) { return why == :no_such_wave }
 
   any index, wave in @rollout.waves {
-    wave.name == name and rollouts.standing_of(@rollout, @devices[at], index) == standing_for(why)
+    wave.name == name and stands_for(why, rollouts.standing_of(@rollout, @devices[at], index))
   }
 }
 
@@ -47,13 +47,14 @@ spec fn is_covered(id: Str, changes: [Change], before: Side, after: Side) -> Boo
   before.listed_in(id) == after.listed_in(id) or any change in changes { change.id == id }
 }
 
-spec fn standing_for(why: Reason) -> rollouts.Standing? {
+spec fn stands_for(why: Reason, standing: rollouts.Standing) -> Bool {
   match why {
-    :no_such_device | :no_such_wave => none
-    :taken_earlier => :within_share
-    :beyond_share => :beyond_share
-    :unknown => :unknown
-    :unmatched => :unmatched
+    :no_such_device | :no_such_wave => false
+    :taken_earlier => standing is :within_share
+    :beyond_share => standing is :beyond_share
+    :unknown => standing is :unknown | :maybe_excluded
+    :unmatched => standing is :unmatched
+    :excluded => standing is :excluded
   }
 }
 

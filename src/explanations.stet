@@ -38,8 +38,10 @@ pub fn explain(rollout: Rollout, device: Device) -> Text {
       :taken => "taken, as the condition is true and bucket {place} is below {share}"
       :taken_earlier(by) => "not taken, as wave {rollout.waves[by].name} took it first"
       :beyond_share => "not taken, as bucket {place} is not below {share}"
+      :maybe_excluded => "not taken, as an exclusion is unknown"
       :unknown => "not taken, as the condition is unknown"
       :unmatched => "not taken, as the condition is false"
+      :excluded => "not taken, as the device is excluded"
     }
 
     page.add_section("wave {wave.name} ({share}%): {verdict}", wave.condition)

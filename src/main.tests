@@ -662,6 +662,108 @@ test "check finds a type mistake in an exclusion, and only counts the waves" wit
   })
 }
 
+const batches = "id,batch,region,battery\nh,B1,us,90\ng,B7,eu,80\nf,B9,us,45\ne,B2,,70\n"
+  + "d,B1,us,60\nc,B2,eu,42\nb,B7,us,\na,B7,us,99\nZ,B3,us,10\nk,B2,us,\n"
+
+// Writes three rollout files that have the same waves, and differ in what they exclude.
+fn write_recalls() {
+  top = `release "fw-3" attribute batch: text attribute region: text attribute battery: number`
+  waves = """
+    wave early: 75.00% where battery >= 40 and region != "eu"
+    wave rest: 100.00% where battery >= 40
+    """
+  write_file("plain", "{top}\n{waves}")
+  write_file("recall", "{top}\nexclude where batch in [\"B7\", \"B9\"]\n{waves}")
+  write_file(
+    "around",
+    """
+      {top}
+      let recalled = batch == "B7"
+      exclude where recalled
+      {waves}
+      exclude where id in ["d", "nobody"]
+      """,
+  )
+  write_file("fleet", batches)
+}
+
+test "run and --sent leave out the excluded devices" with scenarios {
+  with_tool(() => {
+    write_recalls()
+    expect run_command("run recall fleet") == printed("wave,id\nearly,d\nrest,c\nrest,e\nrest,h")
+    expect run_command("run recall fleet --wave early") == printed("d")
+    expect run_command("diff plain recall fleet --sent early")
+      == printed("wave,id\nrest,c\nrest,e\nrest,h")
+  })
+}
+
+test "an attribute and a wave can be called exclude, beside an exclusion" with scenarios {
+  with_tool(() => {
+    write_file(
+      "plan",
+      """
+        release "fw-3"
+        attribute exclude: boolean
+        wave exclude: 100% where not exclude
+        exclude where id == "b"
+        wave rest: 100% where exclude
+        """,
+    )
+    expect run_command("run plan -", input: "id,exclude\na,false\nb,false\nc,true\n")
+      == printed("wave,id\nexclude,a\nrest,c")
+  })
+}
+
+test "summary counts an excluded device in its own column, for every wave" with scenarios {
+  with_tool(() => {
+    write_recalls()
+    expect run_command("summary around fleet") == printed("""
+      wave   share  taken  taken earlier  beyond share  unknown  unmatched  excluded
+      early    75%      1              0             1        2          2         4
+      rest    100%      3              1             0        1          1         4
+
+      Selected 4 of 10.
+      """)
+    expect run_command("summary around -", input: "id,batch,region,battery\n").stdout
+      .contains("unmatched  excluded\n")
+  })
+}
+
+test "diff gives an exclusion as a reason, and --only-adds refuses a new one" with scenarios {
+  with_tool(() => {
+    write_recalls()
+    expect run_command("diff recall around fleet")
+      == printed("id,change,from,to,why\nd,dropped,early,,excluded\nf,added,,early,excluded")
+    expect run_command("diff plain recall fleet --only-adds")
+      == refused(4, `rollout: this edit drops or displaces 3 devices, starting with "a"`)
+    expect run_command("diff recall plain fleet --only-adds").exit_code == 0
+  })
+}
+
+test "a device that didn't report its batch is held back, unless the file lets it in"
+    with scenarios {
+  with_tool(() => {
+    top = `release "r" attribute batch: text missing as ["N/A"] wave all: 100% where id != "e"`
+    write_file("plain", top)
+    write_file("recall", "{top} exclude where batch == \"B7\"")
+    write_file("lenient", "{top} exclude where batch is not missing and batch == \"B7\"")
+    write_file("fleet", "id,batch\na,B1\nb,B7\nc,\nd,N/A\ne,\n")
+
+    expect run_command("run recall fleet") == printed("wave,id\nall,a")
+    expect run_command("run lenient fleet") == printed("wave,id\nall,a\nall,c\nall,d")
+    expect run_command("summary recall fleet").stdout.lines()[1].words().list().join(" ")
+      == "all 100% 1 0 0 2 1 1"
+    expect run_command("explain recall fleet c").stdout
+      .contains("\nwave all (100%): not taken, as an exclusion is unknown\n")
+    expect run_command("diff plain recall fleet") == printed("""
+      id,change,from,to,why
+      b,dropped,all,,excluded
+      c,dropped,all,,unknown
+      d,dropped,all,,unknown
+      """)
+  })
+}
+
 // Changes one byte, or cuts the text there.
 fn damage(original: [u8], position: u16, new_byte: u8?) -> Text {
   var bytes = copy original

@@ -42,10 +42,11 @@ type Tally {
   beyond_share: Int = 0,
   unknown: Int = 0,
   unmatched: Int = 0,
+  excluded: Int = 0,
 }
 
 spec fn Tally.total(self) -> Int {
-  @taken + @taken_earlier + @beyond_share + @unknown + @unmatched
+  @taken + @taken_earlier + @beyond_share + @unknown + @unmatched + @excluded
 }
 
 // The unmatched devices are whatever is left of the total.
@@ -54,7 +55,10 @@ spec fn Tally.has_reasons(self, rollout: Rollout, devices: [Device], wave: Size)
       == devices.count(device => rollout.outcomes(device).get(wave) is some(:taken_earlier(_)))
     and @beyond_share
       == devices.count(device => rollout.outcomes(device).get(wave) is some(:beyond_share))
-    and @unknown == devices.count(device => rollout.outcomes(device).get(wave) is some(:unknown))
+    and @unknown == devices.count(
+      device => rollout.outcomes(device).get(wave) is some(:unknown | :maybe_excluded)
+    )
+    and @excluded == devices.count(device => rollout.outcomes(device).get(wave) is some(:excluded))
 }
 
 fn tally(rollout: Rollout, devices: [Device]) -> List<Tally> {
@@ -89,7 +93,11 @@ fn tally(rollout: Rollout, devices: [Device]) -> List<Tally> {
             == before[wave].taken_earlier + Int(wave < at and outcomes[wave] is :taken_earlier(_))
           and counts.beyond_share
             == before[wave].beyond_share + Int(wave < at and outcomes[wave] is :beyond_share)
-          and counts.unknown == before[wave].unknown + Int(wave < at and outcomes[wave] is :unknown)
+          and counts.unknown
+            == before[wave].unknown
+              + Int(wave < at and outcomes[wave] is :unknown | :maybe_excluded)
+          and counts.excluded
+            == before[wave].excluded + Int(wave < at and outcomes[wave] is :excluded)
       }
 
       edit counts = tallies[at]
@@ -97,8 +105,9 @@ fn tally(rollout: Rollout, devices: [Device]) -> List<Tally> {
         :taken => counts.taken += 1
         :taken_earlier(_) => counts.taken_earlier += 1
         :beyond_share => counts.beyond_share += 1
-        :unknown => counts.unknown += 1
+        :maybe_excluded | :unknown => counts.unknown += 1
         :unmatched => counts.unmatched += 1
+        :excluded => counts.excluded += 1
       }
     }
   }
@@ -111,18 +120,21 @@ pub fn summary(rollout: Rollout, devices: [Device]) -> Text {
   proved require rollouts.applies_to_all(rollout, devices)
 
   tallies = tally(rollout, devices)
+  has_exclusions = not rollout.exclusions.is_empty()
 
   var rows: List<List<Text>> = [
     ["wave", "share", "taken", "taken earlier", "beyond share", "unknown", "unmatched"],
   ]
-  for at, Tally { taken, taken_earlier, beyond_share, unknown, unmatched } in tallies {
+  if has_exclusions { rows[0].push("excluded") }
+  for at, Tally { taken, taken_earlier, beyond_share, unknown, unmatched, excluded } in tallies {
     wave = rollout.waves[at]
     var row: List<Text> = [wave.name, "{wave.share.text().without_trailing_zeros()}%"]
     for count in [taken, taken_earlier, beyond_share, unknown, unmatched] { row.push("{count}") }
+    if has_exclusions { row.push("{excluded}") }
     rows.push(row)
   }
 
-  grid = unicode.format_table(rows, [:left, :right, :right, :right, :right, :right, :right])
+  grid = unicode.format_table(rows, [:left, :right, :right, :right, :right, :right, :right, :right])
   "{grid}\nSelected {tallies.sum(counts => counts.taken)} of {devices.size}.\n"
 }
 

@@ -45,7 +45,7 @@ test "the summary's counts are the model's" (plan: Plan) {
       unmatched: units.count(unit => rule.holds(unit) == false),
     }
 
-    Tally { taken, taken_earlier, beyond_share, unknown, unmatched } = tallies[at]
+    Tally { taken, taken_earlier, beyond_share, unknown, unmatched, .. } = tallies[at]
     expect report.lines()[at + 1].words().list().join(" ")
       == "w{at} {share.text}% {taken} {taken_earlier} {beyond_share} {unknown} {unmatched}"
   }

@@ -59,15 +59,32 @@ pub fn evaluate_definitions(definitions: [Definition], readings: Readings) -> Li
   named
 }
 
-// How a device stands with one wave, leaving aside the other waves.
-pub type Standing = unmatched | unknown | beyond_share | within_share
+// Says whether the device meets an exclusion. That's only false if it's false of every one.
+spec fn meets_exclusion(rollout: Rollout, device: Device) -> Truth {
+  truths = named_meanings(rollout.definitions, device.readings)
+  if rollout.exclusions.any(rule => meaning(rule, device.readings, truths) == :yes) { return :yes }
+  if rollout.exclusions.all(rule => meaning(rule, device.readings, truths) == :no) { return :no }
+  :unknown
+}
 
-fn Wave.standing(self, readings: Readings, named: [Truth], place: Bucket) -> Standing {
+// How a device stands with one wave, leaving aside the other waves. It's `maybe_excluded` if it
+// matches but an exclusion is unknown, since taking it would rely on what it didn't report.
+pub type Standing = excluded | unmatched | unknown | maybe_excluded | beyond_share | within_share
+
+fn Wave.standing(
+  self,
+  readings: Readings,
+  named: [Truth],
+  excluded: Truth,
+  place: Bucket,
+) -> Standing {
   proved require can_evaluate(@condition, readings, named.size)
 
+  if excluded == :yes { return :excluded }
   match @condition.evaluate(readings, named) {
     :no => :unmatched
     :unknown => :unknown
+    :yes if excluded == :unknown => :maybe_excluded
     :yes => if place < @share { :within_share } else { :beyond_share }
   }
 }
@@ -75,9 +92,11 @@ fn Wave.standing(self, readings: Readings, named: [Truth], place: Bucket) -> Sta
 pub spec fn standing_of(rollout: Rollout, device: Device, wave: Size) -> Standing {
   truths = named_meanings(rollout.definitions, device.readings)
   is_within = bucket(rollout.release, device.id) < rollout.waves[wave].share
+  if meets_exclusion(rollout, device) == :yes { return :excluded }
   match meaning(rollout.waves[wave].condition, device.readings, truths) {
     :no => :unmatched
     :unknown => :unknown
+    :yes if meets_exclusion(rollout, device) == :unknown => :maybe_excluded
     :yes => if is_within { :within_share } else { :beyond_share }
   }
 }
@@ -88,7 +107,8 @@ pub fn Rollout.standing(self, device: Device, wave: Size) -> Standing {
   claim wave < @waves.size and result == standing_of(self, device, wave)
 
   named = evaluate_definitions(@definitions, device.readings)
-  @waves[wave].standing(device.readings, named, bucket(@release, device.id))
+  excluded = conditions.evaluate_any(@exclusions, device.readings, named)
+  @waves[wave].standing(device.readings, named, excluded, bucket(@release, device.id))
 }
 
 // Returns the position of the wave that takes the device, which is the first that reaches it.
@@ -103,9 +123,15 @@ pub fn Rollout.wave_for(self, device: Device) -> Size? {
       and @waves[taker].share > 0
   }
 
-  // A device that matches a wave, and is within its share, is taken by it or by an earlier one.
+  // A device is only taken if every exclusion is known to be false of it.
+  claim if result is not none {
+    every exclusion in @exclusions { meaning(exclusion, device.readings, truths) == :no }
+  }
+
+  // Such a device, if it matches a wave and is within its share, is taken by it or an earlier one.
   claim every at, wave in @waves {
-    if meaning(wave.condition, device.readings, truths) == :yes
+    if meets_exclusion(self, device) == :no
+        and meaning(wave.condition, device.readings, truths) == :yes
         and (bucket(@release, device.id) < wave.share or wave.share == 100) {
       result is some(taker) and taker <= at
     }
@@ -115,12 +141,20 @@ pub fn Rollout.wave_for(self, device: Device) -> Size? {
   claim if result is some(taker) { bucket(@release, device.id) < @waves[taker].share }
 
   named = evaluate_definitions(@definitions, device.readings)
+  excluded = conditions.evaluate_any(@exclusions, device.readings, named)
   place = bucket(@release, device.id)
-  @waves.find_where(wave => wave.standing(device.readings, named, place) == :within_share)
+  @waves.find_where(wave => wave.standing(device.readings, named, excluded, place) == :within_share)
 }
 
 // What a wave does with a device, and why.
-pub type Outcome = taken | taken_earlier(by: Size) | beyond_share | unknown | unmatched
+pub type Outcome =
+  | taken
+  | taken_earlier(by: Size)
+  | beyond_share
+  | maybe_excluded
+  | unknown
+  | unmatched
+  | excluded
 
 // Returns the device's outcome in each wave, for the summary and the explanation.
 pub fn Rollout.outcomes(self, device: Device) -> List<Outcome> {
@@ -131,6 +165,11 @@ pub fn Rollout.outcomes(self, device: Device) -> List<Outcome> {
   // A device is said to be taken just where it's listed.
   claim every at, outcome in result { (outcome is :taken) == (@wave_for(device) == at) }
 
+  // A device that meets an exclusion has that as its reason in every wave.
+  claim every outcome in result {
+    (outcome is :excluded) == (meets_exclusion(self, device) == :yes)
+  }
+
   // Each reason that's given is true.
   claim every at, outcome in result {
     truth = meaning(@waves[at].condition, device.readings, truths)
@@ -138,24 +177,31 @@ pub fn Rollout.outcomes(self, device: Device) -> List<Outcome> {
     match outcome {
       :taken => truth == :yes and is_within
       :taken_earlier(by) => truth == :yes and is_within and by < at and @wave_for(device) == by
-      :beyond_share => truth == :yes and not is_within
+      :beyond_share => truth == :yes and not is_within and meets_exclusion(self, device) == :no
+      :maybe_excluded => truth == :yes and meets_exclusion(self, device) == :unknown
       :unknown => truth == :unknown
       :unmatched => truth == :no
+      :excluded => meets_exclusion(self, device) == :yes
     }
   }
 
   named = evaluate_definitions(@definitions, device.readings)
+  excluded = conditions.evaluate_any(@exclusions, device.readings, named)
   place = bucket(@release, device.id)
   taker = @wave_for(device)
-  List.filled_by(@waves.size, at => match @waves[at].standing(device.readings, named, place) {
-    :within_share => if taker is some(first) and first != at {
-      :taken_earlier(first)
-    } else {
-      :taken
+  List.filled_by(@waves.size, at => {
+    match @waves[at].standing(device.readings, named, excluded, place) {
+      :within_share => if taker is some(first) and first != at {
+        :taken_earlier(first)
+      } else {
+        :taken
+      }
+      :beyond_share => :beyond_share
+      :maybe_excluded => :maybe_excluded
+      :unknown => :unknown
+      :unmatched => :unmatched
+      :excluded => :excluded
     }
-    :beyond_share => :beyond_share
-    :unknown => :unknown
-    :unmatched => :unmatched
   })
 }
 
@@ -168,8 +214,10 @@ pub proof fn standing_is_the_reason(rollout: Rollout, device: Device, wave: Size
     :taken => false
     :taken_earlier(_) => standing_of(rollout, device, wave) == :within_share
     :beyond_share => standing_of(rollout, device, wave) == :beyond_share
+    :maybe_excluded => standing_of(rollout, device, wave) == :maybe_excluded
     :unknown => standing_of(rollout, device, wave) == :unknown
     :unmatched => standing_of(rollout, device, wave) == :unmatched
+    :excluded => standing_of(rollout, device, wave) == :excluded
   }
 }
 
