@@ -31,6 +31,8 @@ pub fn explain(rollout: Rollout, device: Device) -> Text {
     page.add_section("let {definition.name}", definition.condition)
   }
 
+  for at, exclusion in rollout.exclusions { page.add_section("exclusion {at + 1}", exclusion) }
+
   for at, outcome in rollout.outcomes(device) {
     wave = rollout.waves[at]
     share = wave.share.text().without_trailing_zeros()

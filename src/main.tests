@@ -729,6 +729,33 @@ test "summary counts an excluded device in its own column, for every wave" with 
   })
 }
 
+test "explain shows each exclusion between the lets and the waves" with scenarios {
+  with_tool(() => {
+    write_recalls()
+    expect run_command("explain around fleet d") == printed("""
+      d is not in any wave.
+      Its bucket for fw-3 is 59.16.
+
+      let recalled
+        false    batch == "B7"  (batch is "B1")
+
+      exclusion 1
+        false    recalled
+
+      exclusion 2
+        true     id in ["d", "nobody"]  (id is "d")
+
+      wave early (75%): not taken, as the device is excluded
+        true     all of
+        true       battery >= 40  (battery is 60)
+        true       region != "eu"  (region is "us")
+
+      wave rest (100%): not taken, as the device is excluded
+        true     battery >= 40  (battery is 60)
+      """)
+  })
+}
+
 test "diff gives an exclusion as a reason, and --only-adds refuses a new one" with scenarios {
   with_tool(() => {
     write_recalls()
