@@ -72,6 +72,8 @@ test "an explanation agrees with the model" (plan: Plan, number: u8) {
   var verdicts = List<Text>()
   for at, (rule, share) in plan.waves() {
     verdicts.push(match rule.holds(unit) {
+      _ if plan.recalled().holds(unit) == true => "not taken, as the device is excluded"
+      none if plan.own_rules()[at].0.holds(unit) == true => "not taken, as an exclusion is unknown"
       none => "not taken, as the condition is unknown"
       some(false) => "not taken, as the condition is false"
       some(true) if taker == at => {

@@ -99,7 +99,17 @@ fn Body.rule(self) -> Rule {
 }
 
 pub data Stage { definitions: List<Body>, body: Body, share: Share }
-pub data Plan { first: Stage, later: List<Stage> }
+
+// It's written beside one stage's wave. A generated rule by itself often holds for nearly the whole
+// fleet, so most exclusions only apply to one battery level.
+pub data Exclusion { stage: Rank, is_below: Bool, body: Body, battery: Rank? }
+
+fn Exclusion.rule(self) -> Rule {
+  level = @battery else return @body.rule()
+  :both(:compare(:battery, :eq, level), @body.rule())
+}
+
+pub data Plan { first: Stage, later: List<Stage>, exclusions: (Exclusion, Exclusion?)? }
 pub data Unit { id: Text, ranks: List<Rank?> }
 
 // Has every combination of values and gaps for the first attribute of each pair, and for the two
@@ -132,6 +142,19 @@ fn Plan.stages(self) -> List<Stage> {
   stages
 }
 
+// Returns the exclusions that are written just above a stage's wave, or just below it.
+fn Plan.exclusions_beside(self, stage: Int, is_below: Bool) -> List<Rule> {
+  (first, second) = @exclusions else return []
+  var all: List<Exclusion> = [first]
+  if second is some(exclusion) { all.push(exclusion) }
+  all.retain(exclusion => exclusion.stage % @stages().size == stage)
+  all.filter(exclusion => exclusion.is_below == is_below).map(exclusion => exclusion.rule())
+}
+
+fn Plan.exclusions_in(self, stage: Int) -> List<Rule> {
+  @exclusions_beside(stage, false) + @exclusions_beside(stage, true)
+}
+
 // The waves are called w0, w1 and so on, unless `shift` starts them further round.
 fn wave_name(at: Int, shift: Int) -> Text { "w{(at + shift) % 4}" }
 
@@ -144,8 +167,15 @@ pub fn Plan.text(self, release: Str = "model", shift: Int = 0) -> Text {
       defined += 1
     }
 
+    for rule in @exclusions_beside(at, false) {
+      text.add("\nexclude where {written(rule, defined)}")
+    }
+
     condition = written(stage.body.rule(), defined)
     text.add("\nwave {wave_name(at, shift)}: {stage.share.text}% where {condition}")
+    for rule in @exclusions_beside(at, true) {
+      text.add("\nexclude where {written(rule, defined)}")
+    }
   }
 
   text
@@ -179,8 +209,25 @@ fn written(rule: Rule, defined: Int, level: Int = 0) -> Text {
   if needs_parentheses { "({text})" } else { text }
 }
 
-// Returns each wave's rule, with every name replaced by the rule that it stands for.
+// Returns the rule that an excluded unit meets, with every name replaced by what it stands for.
+pub fn Plan.recalled(self) -> Rule {
+  var definitions = List<Rule>(), recalled = Rule.constant(false)
+  for at, stage in @stages() {
+    for body in stage.definitions { definitions.push(expanded(body.rule(), definitions)) }
+    for rule in @exclusions_in(at) { recalled = :either(recalled, expanded(rule, definitions)) }
+  }
+
+  recalled
+}
+
+// Returns each wave's rule as it had to be written before there were exclusions, with
+// `and not recalled`.
 pub fn Plan.waves(self) -> List<(Rule, Share)> {
+  @own_rules().map(((rule, share)) => (:both(rule, :opposite(@recalled())), share))
+}
+
+// Returns each wave's rule, with every name replaced by the rule that it stands for.
+pub fn Plan.own_rules(self) -> List<(Rule, Share)> {
   var definitions = List<Rule>(), waves = List<(Rule, Share)>()
   for stage in @stages() {
     for body in stage.definitions { definitions.push(expanded(body.rule(), definitions)) }
@@ -282,7 +329,7 @@ pub fn Edition.raised_to(self, shares: [Share]) -> Edition {
     if shares[at].hundredths > stage.share.hundredths { stage.share = shares[at] }
   }
 
-  Edition { ..self, plan: Plan { first: stages[0], later: copy stages[1..] } }
+  Edition { ..self, plan: Plan { ..@plan, first: stages[0], later: copy stages[1..] } }
 }
 
 // It's sorted by id.
@@ -308,6 +355,7 @@ pub fn Edition.picks(self) -> Map<Text, Text> {
 fn Edition.why_not(self, unit: Unit?, name: Str) -> Text {
   found = unit else return "no such device"
   at = @wave_names().find_where(other => other == name) else return "no such wave"
+  if @plan.recalled().holds(found) == true { return "excluded" }
   (rule, share) = @plan.waves()[at]
   holds = rule.holds(found) else return "unknown"
   if not holds { return "unmatched" }
@@ -339,6 +387,7 @@ pub fn differences(before: Edition, after: Edition) -> List<List<Text>> {
 // Returns the lines that explain each statement. `verdicts` has the words for each wave.
 pub fn Plan.explanation(self, unit: Unit, verdicts: [Text]) -> List<Text> {
   var definitions = List<Rule>(), lets = List<Text>(), waves = List<Text>()
+  var exclusions = List<Text>(), number = 0
   for at, stage in @stages() {
     for body in stage.definitions {
       lets.append(["", "let d{definitions.size}"])
@@ -346,11 +395,17 @@ pub fn Plan.explanation(self, unit: Unit, verdicts: [Text]) -> List<Text> {
       definitions.push(expanded(body.rule(), definitions))
     }
 
+    for rule in @exclusions_in(at) {
+      number += 1
+      exclusions.append(["", "exclusion {number}"])
+      exclusions.append(tree(rule, definitions, unit, ""))
+    }
+
     waves.append(["", "wave w{at} ({stage.share.text}%): {verdicts[at]}"])
     waves.append(tree(stage.body.rule(), definitions, unit, ""))
   }
 
-  lets + waves
+  lets + exclusions + waves
 }
 
 fn tree(rule: Rule, definitions: [Rule], unit: Unit, indent: Str) -> List<Text> {

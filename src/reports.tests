@@ -34,20 +34,24 @@ test "the summary's counts are the model's" (plan: Plan) {
   report = summary(rollout, devices)
   expect report.ends_with("\nSelected {picks.sum(ids => ids.size)} of {units.size}.\n")
 
+  recalled = plan.recalled()
+  others = units.filter(unit => recalled.holds(unit) != true)
   for at, (rule, share) in plan.waves() {
-    matching = units.filter(unit => rule.holds(unit) == true)
+    matching = others.filter(unit => rule.holds(unit) == true)
     within = matching.count(unit => unit.is_within(share))
     expect tallies[at] == Tally {
       taken: picks[at].size,
       taken_earlier: within - picks[at].size,
       beyond_share: matching.size - within,
-      unknown: units.count(unit => rule.holds(unit) is none),
-      unmatched: units.count(unit => rule.holds(unit) == false),
+      unknown: others.count(unit => rule.holds(unit) is none),
+      unmatched: others.count(unit => rule.holds(unit) == false),
+      excluded: units.size - others.size,
     }
 
-    Tally { taken, taken_earlier, beyond_share, unknown, unmatched, .. } = tallies[at]
+    Tally { taken, taken_earlier, beyond_share, unknown, unmatched, excluded } = tallies[at]
+    last = if plan.exclusions is none { "" } else { " {excluded}" }
     expect report.lines()[at + 1].words().list().join(" ")
-      == "w{at} {share.text}% {taken} {taken_earlier} {beyond_share} {unknown} {unmatched}"
+      == "w{at} {share.text}% {taken} {taken_earlier} {beyond_share} {unknown} {unmatched}{last}"
   }
 }
 
@@ -127,4 +131,18 @@ test "what's still to be sent is the new list, less what has gone out" (
 test "raising any of the percentages sets no device back" (was: Edition, shares: [Share; 4]) {
   (before, after) = (side(was, 1), side(was.raised_to(shares), 2))
   expect not changes.between(before, after).any(change => change.is_setback())
+}
+
+test "adding exclusions only ever drops devices, and drops all that meet one" (now: Edition) {
+  was = Edition { ..now, plan: Plan { ..now.plan, exclusions: none } }
+  (before, after) = (side(was, 1), side(now, 2))
+  for change in changes.between(before, after) {
+    expect change.kind() == :dropped and change.why is :excluded | :unknown
+  }
+
+  listed = waves_by_id(selection(after.rollout, after.devices))
+  recalled = now.plan.recalled()
+  for unit in now.units() {
+    if listed.has(unit.id) { expect recalled.holds(unit) == false }
+  }
 }
