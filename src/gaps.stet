@@ -34,8 +34,8 @@ proof fn definitions_keep_answers(definitions: [Definition], readings: Readings,
 }
 
 // A device that a wave takes would also be updated, by that wave or an earlier one, if it had
-// reported any values at all for its missing attributes. The one exception is a wave that asks
-// `is missing` of one of those.
+// reported any values at all for its missing attributes. The one exception is a wave or an
+// exclusion that asks `is missing` of one of those.
 pub proof fn picked_whatever_was_missing(
   rollout: Rollout,
   device: Device,
@@ -51,15 +51,23 @@ pub proof fn picked_whatever_was_missing(
   spec condition = rollout.waves[taker].condition
 
   claim conditions.asks_about_gap(condition, device.readings, fuller.readings, asking)
+    or rollout.exclusions.any(
+      exclusion => conditions.asks_about_gap(exclusion, device.readings, fuller.readings, asking)
+    )
     or (rollout.wave_for(fuller) is some(now) and now <= taker)
 
+  spec truths = named_meanings(rollout.definitions, device.readings)
+  spec fuller_truths = named_meanings(rollout.definitions, fuller.readings)
   definitions_keep_answers(rollout.definitions, device.readings, fuller.readings)
   conditions.missing_data_never_decides(
-    condition,
+    condition, device.readings, truths, fuller.readings, fuller_truths, asking,
+  )
+  conditions.missing_data_never_decides(
+    :any_of(rollout.exclusions),
     device.readings,
-    named_meanings(rollout.definitions, device.readings),
+    truths,
     fuller.readings,
-    named_meanings(rollout.definitions, fuller.readings),
+    fuller_truths,
     asking,
   )
 }

@@ -249,6 +249,28 @@ pub proof fn raising_only_adds(before: Rollout, after: Rollout, raised: Size, de
   }
 }
 
+// Says that `after` is `before` with any number of further exclusions, in any order.
+spec fn adds_exclusions(before: Rollout, after: Rollout) -> Bool {
+  identical(after, Rollout { ..before, exclusions: after.exclusions })
+    and every exclusion in before.exclusions {
+      any kept in after.exclusions { identical(kept, exclusion) }
+    }
+}
+
+pub proof fn excluding_only_drops(before: Rollout, after: Rollout, device: Device) {
+  require applies_to(before, device) and applies_to(after, device)
+  require adds_exclusions(before, after)
+  require before.wave_for(device) returns _ and after.wave_for(device) returns _
+
+  // Nobody is newly selected, or moved to another wave.
+  claim after.wave_for(device) is none or after.wave_for(device) == before.wave_for(device)
+
+  // Nobody is dropped for whom every exclusion is false.
+  claim if meets_exclusion(after, device) == :no {
+    after.wave_for(device) == before.wave_for(device)
+  }
+}
+
 pub spec fn have_distinct_ids(devices: [Device]) -> Bool {
   every later in 0..devices.size {
     every earlier in 0..later { devices[earlier].id != devices[later].id }
@@ -300,4 +322,23 @@ pub fn Rollout.select(self, devices: [Device]) -> List<List<Text>> {
   }
 
   selected.map(ids => ids.sorted())
+}
+
+// No list has a device that meets an exclusion, or one for which an exclusion is unknown.
+pub proof fn excluded_are_never_listed(
+  rollout: Rollout,
+  devices: [Device],
+  at: Size,
+  exclusion: Size,
+) {
+  require applies_to_all(rollout, devices)
+  require at < devices.size and exclusion < rollout.exclusions.size
+
+  spec readings = devices[at].readings
+  spec truths = named_meanings(rollout.definitions, readings)
+  claim every ids in rollout.select(devices) {
+    if ids.has(devices[at].id) {
+      meaning(rollout.exclusions[exclusion], readings, truths) == :no
+    }
+  }
 }
