@@ -67,6 +67,11 @@ def many_definitions_and_waves(size):
     return "\n".join(lines), ["id", "a"]
 
 
+def many_exclusions_and_waves(size):
+    lines = (f'exclude where id == "{name}" wave {name}: 0% where true' for name in names(size))
+    return "\n".join(lines), ["id", "a"]
+
+
 def many_waves_after_the_taker(size):
     waves = "".join(f"wave {name}: 100% where true\n" for name in names(size))
     return f"wave first: 50% where true\n{waves}", ["id", *names(size)]
@@ -82,6 +87,7 @@ SHAPES = [
     long_condition,
     many_attributes,
     many_definitions_and_waves,
+    many_exclusions_and_waves,
     many_waves_after_the_taker,
 ]
 

@@ -88,3 +88,20 @@ assert listed.splitlines() == ["id,change,from,to,why", *changes]
 counts = rollout(*edit, "fleet.csv", "--counts", "--old-inventory", "fleet.csv")
 assert counts.endswith(f"Added {len(changes) - moved}, moved {moved}, dropped 0.\n")
 assert rollout(*edit, "fleet.csv", "--sent", "abroad", "--wave", "abroad").splitlines() == unsent
+
+# This edit recalls 10,000 devices by id, and a region, which also holds back those that have none.
+with open("plan") as plan, open("recall", "w") as recall:
+    ids = ", ".join(f'"{name(n)}"' for n in range(0, 70_000, 7))
+    recall.write(f'{plan.read()}exclude where id in [{ids}]\nexclude where region == "apac"\n')
+
+excluded = {n for n in range(DEVICES) if (n < 70_000 and n % 7 == 0) or REGIONS[n % 4] == "apac"}
+drops = [
+    f"{name(n)},dropped,{wave},,{'excluded' if n in excluded else 'unknown'}"
+    for n, wave in enumerate(waves)
+    if wave and (n in excluded or not REGIONS[n % 4])
+]
+assert rollout("diff", "plan", "recall", "fleet.csv").splitlines()[1:] == drops
+
+*table, _, total = rollout("summary", "recall", "fleet.csv").splitlines()
+assert [line.split()[-1] for line in table] == ["excluded", *[str(len(excluded))] * 3]
+assert total == f"Selected {len(rows) - len(drops)} of {DEVICES}."
