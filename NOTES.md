@@ -16,8 +16,8 @@ isn't called excluded: it counts as `unknown`, or as `unmatched` where a wave's 
 4. A type mistake is rejected, with its location, before anything is selected.
 5. No device is listed twice, in one wave or in two, or is in a wave whose condition it doesn't meet.
 6. The explanation of a device, and the summary's counts, agree with the list.
-7. A declared placeholder gives the same answers as a blank cell, except that a row that looks like a
-   header is refused even if one of its cells is a placeholder.
+7. A declared placeholder gives the same answers as a blank cell, except that a row that looks like
+   a header is refused even if one of its cells is a placeholder.
 8. An inventory that's cut off partway through a line never selects anybody.
 9. Every row of an accepted inventory is exactly one device, and a header is never one.
 10. Applying `diff`'s rows to OLD's list gives exactly NEW's list, and no row is for a device that
@@ -55,6 +55,8 @@ isn't called excluded: it counts as `unknown`, or as `unmatched` where a wave's 
 - A version has no leading `v`, and each of its numbers is below 2^63. `2.4.0-rc.1` is below
   `2.4.0`.
 - Waves are listed in the file's order, and each wave's ids in byte order.
+- Where a wave's condition is true and an exclusion is unknown, `explain` says `not taken, as an
+  exclusion is unknown`, whatever the device's bucket.
 - Giving an option twice is a wrong command line, even with the same value.
 - `diff` refuses options that don't go together before it reads any file. It looks for the waves of
   `--sent` and `--wave` once both rollout files are accepted, and before it reads an inventory.
@@ -67,6 +69,8 @@ isn't called excluded: it counts as `unknown`, or as `unmatched` where a wave's 
   inventory isn't read until the rollout file has none, nor past a row that isn't valid CSV or has
   the wrong number of cells.
 - While a `one of` list has a mistake, conditions on its attribute are checked as if it were `text`.
+- The syntax error for a stray word lists `attribute`, `let` and `wave`, and not `exclude`, so that
+  a file with no exclusion gets the same error as before.
 - A cut-off inventory's first error is the cut, even if that falls inside a character, and nothing
   else is said of that line. A file with only a byte-order mark counts as empty.
 - Text that's shown in quotes, by `explain` or in an error, is escaped as in a rollout file.

@@ -54,6 +54,7 @@ Line breaks are just whitespace, and `#` starts a comment.
 | `attribute NAME: TYPE` | A column of the inventory. `id` is built in, and is text. |
 | `attribute NAME: TYPE missing as ["N/A"]` | The same, with the placeholders that its export writes. |
 | `let NAME = CONDITION` | A name for a condition. |
+| `exclude where CONDITION` | Keeps the devices that meet it out of every wave. |
 | `wave NAME: 2.5% where CONDITION` | The next wave. Its percentage is from 0 to 100, in steps of 0.01. |
 
 | Type | Values |
@@ -77,6 +78,20 @@ Line breaks are just whitespace, and `#` starts a comment.
 `false and unknown` is false, `true or unknown` is true, and any other mix with unknown is unknown.
 A wave only takes a device if its condition is true. To include devices that didn't report, say so:
 `region != "eu" or region is missing`.
+
+**Exclusions.** To keep a recalled batch out of the whole rollout, say so once:
+
+    attribute batch: text
+    exclude where batch in ["B7", "B9"]
+
+A device that meets any exclusion is in no wave, whatever the percentages, and whether the wave is
+written above the exclusion or below it. `summary` then has a last column, `excluded`, and counts it
+only there. `explain` shows each exclusion after the `let`s. `exclude` can still be used as a name.
+
+**A device is also held back if an exclusion is unknown for it,** so one that didn't report its
+batch gets no update, just as with `and not recalled` on every wave. Unless it meets another
+exclusion, it counts as `unknown`, or as `unmatched` where the wave's condition is false. To let
+such devices in, say so: `exclude where batch is not missing and batch in ["B7", "B9"]`.
 
 **Placeholders.** If an export writes something for an unreported value, declare it, in quotes
 whatever the type: `attribute battery: number missing as ["-1", "N/A"]`. A cell of that attribute
@@ -103,6 +118,7 @@ declared attribute, and other columns are ignored. Cells are trimmed, and a blan
 A missing or repeated id, or a value of the wrong type, is reported with its line and stops the run.
 So is a row that has just the header's names, in any order, as when two exports are joined by `cat`.
 If any attribute is declared, so is a row whose cells include `id` and every declared name.
+Such a row is refused even if one of its cells is a placeholder.
 It's held in memory: a million devices with three attributes took 2 seconds and 440 MB to `run`.
 
 An inventory whose last line has no line break is refused, since it may have been cut off. **A cut
@@ -144,8 +160,8 @@ have changed could be sent the update twice, or not at all.
 
 **`--only-adds`** is for a script that approves edits, and goes with any of these. If any device is
 dropped, or is moved with a `why` other than `taken earlier`, it prints nothing and exits with 4.
-Standard error gives how many there are, and the first one's id. Without this option, differences
-exit with 0.
+Standard error gives how many there are, and the first one's id. So it refuses an exclusion that
+drops a device, and renaming a wave that has devices. Without this option, differences exit with 0.
 
 ## What's proved, and what's tested
 
@@ -186,24 +202,26 @@ long the input that it quotes.
 - A comparison is unknown just when it reads a missing attribute, and a negation just when what it
   negates is. A `let` has the value of its condition, including unknown.
 - A device that a wave takes would also be taken, by that wave or an earlier one, if it had reported
-  any valid values for its missing attributes. The exception is a wave that asks `is missing` or
-  `is not missing` of one of those, itself or through a `let`.
+  any valid values for its missing attributes. The exception is where that wave, or an exclusion,
+  asks `is missing` or `is not missing` of one of those, itself or through a `let`.
 
 **Proved of the selection:**
 - Raising a wave's percentage keeps every device that it had. Any other device stays where it was or
   joins that wave, and none is dropped or put off to a later wave.
 - Whether a device is in a wave's list depends only on the rollout and that device, and not on the
   other devices or their order. Each list is sorted.
-- A device is taken by the first wave whose condition is true and whose percentage is above its
-  bucket, and by no other. So 0% takes nobody, and 100% leaves no matching device out of the
-  rollout.
+- No list has a device that meets an exclusion, or for which one is unknown.
+- Any other device is taken by the first wave whose condition is true and whose percentage is above
+  its bucket, and by no other. So 0% takes nobody, and 100% leaves out none of them that matches.
+- Adding exclusions selects no other device, and moves none to another wave.
 - No id is listed twice, in one wave or in two.
 - The outcome that `explain` works out for each wave is "taken" just where the device is listed, and
   any other gives a true reason. In `summary`, a wave's count of taken devices is the length of its
-  list, each other count is of the devices with that reason, and the five add up to the inventory.
+  list, each other count is of the devices with that reason, and they add up to the inventory. A
+  device is counted as excluded, in every wave, just if it meets an exclusion.
 
 The bucket's formula and its even spread, and the order of versions, are only tested. So is turning
-any of these results into text.
+any of these results into text, and so that a file with no exclusion prints what it always did.
 
 **Proved of `diff`:**
 - There's one row for each device whose wave differs, and for no other, with ids in order. Its
@@ -220,12 +238,12 @@ The numbers in `--counts`, a row's `change`, and which moves `--only-adds` refus
 So is acting on the command line: giving each side its files, finding the waves that are named, and
 exiting with 4.
 
-**The tests** generate rollout files with chains of `let`s and every kind of condition, and compare
-the lists, the summary, the explanation and the diff of two files with a separate model
+**The tests** generate rollout files with chains of `let`s, exclusions and every kind of condition,
+and compare the lists, the summary, the explanation and the diff of two files with a separate model
 (src/model.tests). They plant type mistakes in those files and check each location, read generated
 inventories back, and check versions and buckets against models too. test/large.py runs the built
 program on 200,000 devices, and test/growth.py checks that its time grows in step with long lists of
-choices, placeholders, attributes and waves.
+choices, placeholders, attributes, exclusions and waves.
 
 **Checked at run time:** outside the evaluation of conditions, the program isn't proved free of
 crashes. An index or a sum that went out of range there would stop it.
