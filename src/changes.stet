@@ -142,6 +142,7 @@ pub fn between(before: Side, after: Side) -> List<Change> {
         and found < old_at
     }
 
+    // This loop covers the old devices, and the next covers those that are only in the new export.
     invariant every at in 0..old_at { is_covered(before.devices[at].id, changes, before, after) }
 
     new_at = new_by_id.get(device.id)
