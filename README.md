@@ -166,7 +166,13 @@ drops a device, and renaming a wave that has devices. Without this option, diffe
 ## What's proved, and what's tested
 
 The proofs start from the parsed rollout file and the inventory's rows and cells, and stop at the
-lists and counts that are then printed. They're about runs that finish.
+lists and counts that are then printed. They're about runs that finish. For every command, these
+are only tested:
+- That a correct rollout file or inventory is accepted, and that an error gives the right location.
+- Acting on the command line: using the right files, finding the wave or device that's named, and
+  giving the exit code, including the 4 of `--only-adds`.
+- Turning the results into text.
+- That a file with no exclusion gives the answers that it did before there were exclusions.
 
 **Proved of the rollout file:**
 - A file that's accepted is well typed. Every name is declared once, above its use. A comparison or
@@ -181,8 +187,8 @@ lists and counts that are then printed. They're about runs that finish.
 - No command prints its answer until the rollout file has been accepted, and the inventory too if
   it takes one. For `diff`, that's on both sides.
 
-Parsing is only tested, and so is how a number, version, boolean or percentage is read. So are the
-location of a mistake, that a correct file is accepted, and that the deepest nesting fits the stack.
+Parsing is only tested. So are how a number, version, boolean or percentage is read, here or in the
+inventory, and that the deepest nesting fits the stack.
 
 **Proved of the inventory:**
 - One whose last line has no line break is never accepted.
@@ -193,7 +199,7 @@ location of a mistake, that a correct file is accepted, and that the deepest nes
   for its type.
 
 Recognizing a repeated header is only tested. So are splitting a row into cells, trimming them,
-telling which are blank, finding each column, and the line that an error gives.
+telling which are blank, and finding each column.
 
 **Proved of errors in either file:** the message that's kept for each is at most 400 bytes, however
 long the input that it quotes.
@@ -201,9 +207,9 @@ long the input that it quotes.
 **Proved of missing attributes:**
 - A comparison is unknown just when it reads a missing attribute, and a negation just when what it
   negates is. A `let` has the value of its condition, including unknown.
-- A device that a wave takes would also be taken, by that wave or an earlier one, if it had reported
-  any valid values for its missing attributes. The exception is where that wave, or an exclusion,
-  asks `is missing` or `is not missing` of one of those, itself or through a `let`.
+- No device is picked because of what it didn't report. Whatever valid values it had given, the same
+  wave or an earlier one would have taken it. The exception is where that wave or an exclusion tests
+  the missing attribute with `is missing` or `is not missing`, directly or through a `let`.
 
 **Proved of the selection:**
 - Raising a wave's percentage keeps every device that it had. Any other device stays where it was or
@@ -211,17 +217,18 @@ long the input that it quotes.
 - Whether a device is in a wave's list depends only on the rollout and that device, and not on the
   other devices or their order. Each list is sorted.
 - No list has a device that meets an exclusion, or for which one is unknown.
-- Any other device is taken by the first wave whose condition is true and whose percentage is above
-  its bucket, and by no other. So 0% takes nobody, and 100% leaves out none of them that matches.
+- A device that no exclusion holds back is taken by the first wave whose condition is true and whose
+  percentage is above its bucket, and by no other. So 0% takes nobody, and 100% takes every such
+  device that matches and wasn't taken earlier.
 - Adding exclusions selects no other device, and moves none to another wave.
 - No id is listed twice, in one wave or in two.
-- The outcome that `explain` works out for each wave is "taken" just where the device is listed, and
-  any other gives a true reason. In `summary`, a wave's count of taken devices is the length of its
-  list, each other count is of the devices with that reason, and they add up to the inventory. A
-  device is counted as excluded, in every wave, just if it meets an exclusion.
+- `explain` finds a device "taken" by just the wave that lists it, and has a true reason for each
+  other wave.
+- In `summary`, a wave's count of taken devices is the length of its list, each other count is of
+  the devices with that reason, and they add up to the inventory. The devices that count as excluded
+  are those that meet an exclusion, in every wave.
 
-The bucket's formula and its even spread, and the order of versions, are only tested. So is turning
-any of these results into text, and so that a file with no exclusion prints what it always did.
+The bucket's formula and its even spread, and the order of versions, are only tested.
 
 **Proved of `diff`:**
 - There's one row for each device whose wave differs, and for no other, with ids in order. Its
@@ -231,12 +238,11 @@ any of these results into text, and so that a file with no exclusion prints what
   device.
 - With `--sent`, each wave has just the ids that `run` lists for it, less those that OLD puts in a
   wave that has gone out. They're sorted, and none is repeated.
-- On one inventory, raising any number of percentages gives no row that `--only-adds` refuses. If no
-  row is refused, every device that OLD selects is selected by NEW too.
+- On one inventory, raising any number of percentages gives no row that `--only-adds` refuses.
+- If `--only-adds` refuses no row, every device that OLD selects is selected by NEW too. NEW may
+  still select devices that OLD excluded, or have its waves in another order.
 
 The numbers in `--counts`, a row's `change`, and which moves `--only-adds` refuses are only tested.
-So is acting on the command line: giving each side its files, finding the waves that are named, and
-exiting with 4.
 
 **The tests** generate rollout files with chains of `let`s, exclusions and every kind of condition,
 and compare the lists, the summary, the explanation and the diff of two files with a separate model
