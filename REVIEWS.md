@@ -44,3 +44,49 @@ Each of these follows README.md or NOTES.md, but could hurt a user. The worst is
 
 The open question in NOTES.md still stands. A device whose exclusion is unknown is held back by
 every command, as it says.
+
+## 2027-01-06, of 19d290b (a second review of the same code)
+
+**No bug found.**
+
+Tried, on the built program, what the review above didn't:
+- 1,000 random comparisons and lists of versions and numbers, on 100 devices each, against Python.
+  They had pre-releases, leading zeros, exponents, and one value spelled in several ways.
+- 1,000 inventories with quotes, commas and non-ASCII ids, and with a CSV file inside a cell. The
+  output read back correctly, with each percentage on a device's bucket or 0.01 above it.
+- 2,000 error locations, after cells of several lines, comments, tabs, CR LF and non-ASCII text.
+- Spreadsheet and database exports: unnamed columns, `sep=`, semicolons, UTF-16, footers and Ctrl-Z.
+- An inventory replaced by a rename while in use, slow non-blocking pipes, closed standard streams,
+  one pipe named twice, file names that aren't UTF-8, and the deepest nesting under `ulimit -s 256`.
+- Lists of 200,000 numbers or versions, a chain of 200,000 `let`s, 10,000 waves, a million bad rows,
+  a 30 MB cell and a 4.5 GB inventory. The last was the slowest, at 5 s.
+
+### For the owner to decide
+These are beside the seven above. Each exits with 0 and gives no warning. The worst is first.
+
+1. **A rollout file that's cut off is run, if what's left parses.** Take
+   `wave w: 100% where battery >= 40`, with `exclude where id == "b"` below it, and cut it after the
+   `4`. `check` and `diff --only-adds` pass, and `run` lists `b` and a device whose battery is 5.
+   Should its last line need a line break, as an inventory's does?
+2. **A range of versions is read as one pre-release.** `exclude where installed in [2.1-2.4]` passes
+   the checker, and excludes none of 2.1, 2.2 and 2.4. Likewise `n in [1,200]` doesn't match 1200.
+3. **Two stray quotes merge rows, and can let a recalled device through.** Below `id,notes,batch`,
+   the lines `a,"x,B7`, `b,ok,B1` and `c,5",B1` are one valid CSV row. So `a` gets `c`'s batch and
+   passes an exclusion of `B7`, while `b` and `c` vanish. It takes an export that doesn't escape
+   quotes, or an edit by hand.
+4. **A cut-off export is accepted once another is joined to it.** If `id,batch` heads both, and the
+   first stops inside an id at `th-0`, `cat` makes the row `th-0id,batch`. The device `th-0id` is
+   listed. NOTES.md doesn't count that row as a header, but its rules 8 and 9 are about this harm.
+5. **An exclusion that matches nobody goes unremarked,** except by a 0 in `summary`. That's so of
+   `id in ["th-04"]` for `th-004`, and of `site == "Zürich"` where the export writes the accent as a
+   separate character. `explain` then seems to say `false  site == "Zürich"  (site is "Zürich")`.
+6. **Versions of other schemes are ordered by Semantic Versioning, so a newer one can count as older.**
+   `installed < 2.4.0` takes git's `2.4.0-5-gabc123`, which is five commits after 2.4.0. Also,
+   `2.4.0-rc10` is below `2.4.0-rc9`, and `1.05` equals `1.5`.
+7. **`--only-adds` approves any edit if the export has only its header,** even one that takes every
+   wave away but one of 0%. Should an inventory with no devices fail it?
+8. **A footer with the right number of cells can be selected as a device,** as `Total,1` is below
+   `id,batch`, or `(1 row)` below `id`.
+
+One cosmetic point: when `check` passes, it prints the file's name without escaping it, so an escape
+character in the name reaches the terminal, and a byte that isn't UTF-8 becomes another character.
