@@ -134,6 +134,34 @@ test "a mistake in a placeholder is pointed out, whatever the type" {
     == ["{item}: {message}"]
 }
 
+// Each place where text is matched with a cell. X stands for the text.
+const places_for_text: List<Text> = [
+  "exclude where model == X",
+  "exclude where X != id",
+  `let a = model not in ["b", X]`,
+  `attribute a: one of ["b", X]`,
+  "attribute a: number missing as [X]",
+]
+
+test "text with a blank character at an end is refused, and any but a space is named" {
+  place = "{each(places_for_text)} wave last: 5% where true"
+  for blank in model.unseen.replace("\n", "").chars {
+    expect refusals(place.replace("X", "\"B{blank}7\"")).is_empty()
+
+    code = "U+{Int(blank).hex(4).upper_ascii()}"
+    for text in ["{blank}B7", "B7{blank}", " {blank}B7", " B\u{200d}7{blank} "] {
+      expect refusals(place.replace("X", "\"{text}\"")) is [only]
+        and only.starts_with("\"{text}\": ")
+        and only.ends_with(if blank.is_space() { "with a space" } else { code })
+    }
+  }
+}
+
+test "a release's name is kept as it's written" {
+  name = " fw\u{200b}"
+  expect compile("release \"{name}\" wave a: 5% where true\n").release == name
+}
+
 test "a choice can't be a placeholder too" {
   source = `release "r" attribute a: one of ["EU", "NA"] missing as ["na", "NA"]`
   expect compile("{source} wave a: 5% where true") fails Rejected { mistakes: [mistake] }

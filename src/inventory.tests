@@ -1,4 +1,5 @@
 import ./checker
+import ./model
 import ./values { Number }
 
 const attributes: List<Attribute> = [
@@ -23,12 +24,8 @@ test "an empty or blank cell is missing" {
     == [:text("a"), none, none]
 }
 
-// Spaces, controls and characters that have no glyph.
-const unseen =
-  " \t\n\u{a0}\u{3000}\u{0}\u{1a}\u{7f}\u{9f}\u{ad}\u{200b}\u{200e}\u{2060}\u{3164}\u{feff}"
-
 test "a cell is missing just when there's nothing to see in it" (picks: List<u8>) {
-  characters = unseen.char_list()
+  characters = model.unseen.char_list()
   blank = picks.map(pick => "{characters[Int(pick) % characters.size]}").join("")
   expect read("id,region,battery\na,\"{blank}\",\"{blank}\"\n", attributes)[0].readings
     == [:text("a"), none, none]
@@ -37,8 +34,27 @@ test "a cell is missing just when there's nothing to see in it" (picks: List<u8>
   for mark in ["x", "-", "0", "東", "\u{fffd}"] {
     [device] = read("id,region,battery\na,\"{blank}{mark}{blank}\",\n", attributes)
       else panic("there's one row")
-    expect device.readings[1] == :text(unicode.trim("{blank}{mark}{blank}"))
+    expect device.readings[1] == :text(mark)
   }
+}
+
+// Leaves out the line numbers, which a line break in a cell would move.
+fn messages(text: Str) -> List<Text> { flaws(text).map(flaw => Text(flaw.cut(' ').1 else flaw)) }
+
+test "blank characters around the cells hide no flaw, and add none" (seed: u16) {
+  for export in [
+    "id,region,battery\na,eu,1\na,us,2\n,eu,3\nb,eu,full\n",
+    "id,region,battery,notes\nnotes,battery,region,id\nregion,id,battery\n",
+    "id,region,battery,region\n",
+    "id,,region,,battery,,,\na,,eu,,1,,,\n",
+  ] {
+    expect messages(model.padded(export, seed)) == messages(export)
+  }
+}
+
+test "columns with the same blank name are unnamed, and not repeats" {
+  blank = each(" ", "\u{0}")
+  expect flaws("id,region,battery,{blank},{blank}\na,eu,1,,\n").is_empty()
 }
 
 test "an inventory may have no devices" { expect read("id,region,battery\n", attributes) == [] }

@@ -1,6 +1,7 @@
 // A slow, plain model of the language. It writes rollout files and inventories, works out who
 // should be picked, and calls none of the program's code.
 import codec
+import random
 import sha256
 
 // Each attribute's values are numbered in rising order. A flag has two, and the others have three.
@@ -130,6 +131,26 @@ pub fn inventory_text(units: [Unit]) -> Text {
   for unit in units {
     for field in columns { text.add("{unit.cell(field)},") }
     text.add("{unit.id}\n")
+  }
+
+  text
+}
+
+// Spaces, controls and characters that have no glyph.
+pub const unseen =
+  " \t\n\u{a0}\u{3000}\u{0}\u{1a}\u{7f}\u{9f}\u{ad}\u{200b}\u{200e}\u{2060}\u{3164}\u{feff}"
+
+fn blanks(edit rng: random.Rng) -> Text {
+  characters = unseen.char_list()
+  List.filled_by(rng.below(4), _ => "{characters[rng.below(characters.size)]}").join("")
+}
+
+// Puts a mix of blank characters around every cell of an inventory that has no quotes.
+pub fn padded(export: Str, seed: u64) -> Text {
+  var text = "", rng = random.new(seed)
+  for line in export.lines() {
+    cells = line.split(',').map(cell => "\"{blanks(edit rng)}{cell}{blanks(edit rng)}\"")
+    text.add("{cells.join(",")}\n")
   }
 
   text

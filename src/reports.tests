@@ -26,6 +26,13 @@ test "any part of the fleet, in any order, is picked as the model says" (plan: P
   expect selection(rollout, devices) == expected
 }
 
+test "blank characters around the cells never change who is picked" (plan: Plan, seed: u8) {
+  units = model.fleet()
+  rollout = checker.compile(plan.text())
+  devices = inventory.read(model.padded(model.inventory_text(units), seed), rollout.attributes)
+  expect rollout.select(devices) == plan.picks(units)
+}
+
 test "the summary's counts are the model's" (plan: Plan) {
   units = model.fleet()
   (rollout, devices) = load(plan, units)
