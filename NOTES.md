@@ -26,20 +26,23 @@ isn't called excluded: it counts as `unknown`, or as `unmatched` where a wave's 
 12. On one inventory, an edit that only raises percentages always passes `diff --only-adds`.
 13. No device that meets an exclusion is in any wave.
 14. Adding an exclusion never selects another device, and never moves one to another wave.
-15. A file with no exclusion gives just the answers that it did before there were exclusions.
+15. Blank characters at either end of a cell's value never change who is selected.
 
 ## Other rules
 - Ids and text are compared exactly, so case matters. Only `true` and `false` in the inventory may
   be in any case.
-- A cell is missing if it has only spaces, controls such as NUL, or invisible characters such as a
-  zero-width space. Beside anything visible, only spaces are trimmed.
+- The blank characters are Unicode's spaces (White_Space, so a tab and a no-break space too), its
+  controls, and its invisible characters (Default_Ignorable_Code_Point).
+- A quoted cell's value is what's inside its quotes. A blank outside them isn't valid CSV.
 - A placeholder may be listed twice, though a choice may not.
 - A `one of` attribute can be compared with a `text` attribute, or with another `one of` whose list
   shares a value with its own.
-- A condition can't compare with text that would be missing in a cell, or that starts or ends with a
-  space, since no cell could match it.
-- An id can't have a control character or a mark that changes the direction of text.
+- If text in a rollout file has several blank characters at its ends, the error names the first that
+  isn't a space.
+- Once it's trimmed, an id can't have a control character or a mark that changes the direction of
+  text. The trimmed id is the one that's hashed, printed and looked for by `explain`.
 - A row with more or fewer cells than the header is refused, and so is a header that repeats a name.
+  Any number of columns may have a blank name.
 - An empty line isn't a row. A row repeats the header if it has just the header's names, including
   those of ignored columns. If the rollout file declares any attribute, so does a row of any length
   whose cells include `id` and every declared name. Either may follow a byte-order mark, and it's

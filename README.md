@@ -96,9 +96,14 @@ such devices in, say so: `exclude where batch is not missing and batch in ["B7",
 **Placeholders.** If an export writes something for an unreported value, declare it, in quotes
 whatever the type: `attribute battery: number missing as ["-1", "N/A"]`. A cell of that attribute
 whose trimmed text is exactly one of them is missing, as a blank one is. So `-1.0` and `n/a` aren't,
-and nothing is a placeholder unless it's declared. A placeholder can't be blank, start or end with a
-space, or be a choice of its `one of`. Comparing a `text` attribute with its own placeholder is a
-mistake too, so write `is missing`.
+and nothing is a placeholder unless it's declared. A placeholder can't be a choice of its `one of`.
+Comparing a `text` attribute with its own placeholder is a mistake too, so write `is missing`.
+
+**Blank characters** are spaces, controls such as NUL, and invisible characters such as a zero-width
+space. They're trimmed from both ends of every cell, including ids and the header's names, and ids
+that are then equal are repeats. So it's a mistake if compared text, a choice or a placeholder is
+empty, or starts or ends with one. Beside anything visible, the error names one that isn't a space,
+as in `U+200B`. Those in the middle of a text are kept, and so is all of the release's name.
 
 **Builds** aren't compared. In the inventory, the `+b7` of `2.4.0+b7` is ignored, and in a condition
 it's a mistake. To match a build, declare the attribute as `text`.
@@ -172,7 +177,6 @@ are only tested:
 - Acting on the command line: using the right files, finding the wave or device that's named, and
   giving the exit code, including the 4 of `--only-adds`.
 - Turning the results into text.
-- That a file with no exclusion gives the answers that it did before there were exclusions.
 
 **Proved of the rollout file:**
 - A file that's accepted is well typed. Every name is declared once, above its use. A comparison or
@@ -199,7 +203,8 @@ inventory, and that the deepest nesting fits the stack.
   for its type.
 
 Recognizing a repeated header is only tested. So are splitting a row into cells, trimming them,
-telling which are blank, and finding each column.
+telling which are blank, and finding each column. That blank characters around a cell never change
+who is selected is therefore only tested, as is refusing them in a rollout file's text.
 
 **Proved of errors in either file:** the message that's kept for each is at most 400 bytes, however
 long the input that it quotes.

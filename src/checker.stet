@@ -187,7 +187,7 @@ fn read_placeholder(item: Token, kind: Type) -> Text {
   trimmed = values.trim_cell(text)
   if trimmed.is_empty() { fail mistake_at(item, "a blank cell is already missing") }
   if trimmed != text {
-    fail mistake_at(item, "a placeholder can't start or end with a space")
+    fail mistake_at(item, "a placeholder can't start or end with {values.describe_padding(text)}")
   }
 
   if kind is :one_of(choices) and choices.has(text) {
@@ -205,7 +205,7 @@ fn require_reportable(token: Token, text: Str) {
   }
 
   if reported != text {
-    fail mistake_at(token, "no value starts or ends with a space")
+    fail mistake_at(token, "no value starts or ends with {values.describe_padding(text)}")
   }
 }
 

@@ -10,19 +10,12 @@ pub fn Header.new(names: [Text], needed_names: [Text]) -> Header {
   Header { sorted_names: trimmed_and_sorted(names), needed_names: Set.of(needed_names) }
 }
 
-// Says whether the row is a header too, after any byte-order mark.
-pub fn Header.is_repeated_by(self, row: [Text]) -> Bool {
-  // Every header names `id`, so few rows need sorting.
-  if not row.any(cell => unicode.trim(cell).ends_with("id")) { return false }
-
-  var unmarked = copy row
-  unmarked[0] = without_marks(row[0])
-  @is_named_by(row) or @is_named_by(unmarked)
-}
-
 // Says whether the cells are just the header's names, or include all that are needed, in any order.
 // If only `id` is needed, that isn't enough to tell a header from a device.
-fn Header.is_named_by(self, row: [Text]) -> Bool {
+pub fn Header.is_repeated_by(self, row: [Text]) -> Bool {
+  // Every header names `id`, so few rows need sorting.
+  if not row.any(cell => values.trim_cell(cell) == "id") { return false }
+
   cells = trimmed_and_sorted(row)
   cells == @sorted_names or (@needed_names.size > 1 and Set.of(cells).has_all(@needed_names))
 }

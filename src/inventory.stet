@@ -1,7 +1,6 @@
 // Reads a CSV inventory, which has a row for each device and a column for each attribute.
 import csv
 import printf
-import unicode
 import ./conditions { Readings }
 import ./headers { Header }
 import ./mistakes
@@ -72,11 +71,10 @@ fn Loader.read_rows(edit self, text: Str, attributes: [Attribute]) {
   claim rollouts.all_fit(@devices, attributes)
   claim if succeeds and @flaws.is_empty() { @devices.size == rows_below_header(text) }
 
-  var reader = csv.named_reader(text, ',')
-  reader.rename_columns(name => unicode.trim(name))
-
-  var column_by_name = Map<Text, Size>()
-  for column, name in reader.names { column_by_name[name] = column }
+  // A `csv.named_reader` would look for repeated names before they're trimmed.
+  var reader = csv.reader(text, ',')
+  names: List<Text> = if reader.next() { reader.row } else { [] }
+  column_by_name = index_columns(names, reader.line)
 
   // An absent column is more likely a misspelling than an attribute that no device reports.
   var columns = List<Size>()
@@ -90,13 +88,13 @@ fn Loader.read_rows(edit self, text: Str, attributes: [Attribute]) {
 
   if not @flaws.is_empty() { return }
 
-  header = Header(reader.names, attributes.map(attribute => attribute.name))
+  header = Header(names, attributes.map(attribute => attribute.name))
   loop {
     invariant if @flaws.is_empty() {
       @devices.size + csv.table_of(reader.remaining(), ',').size == rows_below_header(text)
     }
 
-    has_row = reader.next() catch e {
+    has_row = next_row(edit reader, names.size) catch e {
       if not header.is_repeated_at(text, e.line) { fail e }
       @flaws.push(Flaw(e.line, repeated_header))
       return
@@ -111,6 +109,32 @@ fn Loader.read_rows(edit self, text: Str, attributes: [Attribute]) {
     cells = columns.map(column => values.trim_cell(reader.row[column]))
     @add_device(reader.line, cells, attributes) catch flaw { @flaws.push(flaw) }
   }
+}
+
+// Any number of columns may have no name.
+fn index_columns(names: [Text], line: Size) -> Map<Text, Size> {
+  var column_by_name = Map<Text, Size>()
+  for column, cell in names {
+    name = values.trim_cell(cell)
+    if column_by_name.has(name) { fail csv.ParseError { line, kind: :duplicate_column } }
+    if not name.is_empty() { column_by_name[name] = column }
+  }
+
+  column_by_name
+}
+
+// Reads a row of just `width` cells, or returns false if no row is left.
+fn next_row(edit reader: csv.Reader, width: Size) -> Bool {
+  reader.max_cells = width
+  has_row = reader.next() catch csv.ParseError { line, kind: :too_many_cells } {
+    fail csv.ParseError { line, kind: :wrong_cell_count }
+  }
+
+  if has_row and reader.row.size < width {
+    fail csv.ParseError { line: reader.line, kind: :wrong_cell_count }
+  }
+
+  has_row
 }
 
 // `cells` are in the order of `attributes`, of which the first is the id.

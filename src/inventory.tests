@@ -39,7 +39,9 @@ test "a cell is missing just when there's nothing to see in it" (picks: List<u8>
 }
 
 // Leaves out the line numbers, which a line break in a cell would move.
-fn messages(text: Str) -> List<Text> { flaws(text).map(flaw => Text(flaw.cut(' ').1 else flaw)) }
+fn messages(text: Str) -> List<Text> {
+  flaws(text).map(flaw => Text((flaw.cut(' ').1 else flaw).cut_text(" on line ").0))
+}
 
 test "blank characters around the cells hide no flaw, and add none" (seed: u16) {
   for export in [
@@ -103,8 +105,8 @@ test "an id can't break a line or change the direction of text" {
 }
 
 test "a message that quotes a cell can't carry a terminal code" {
-  expect flaws("id,region,battery\na,eu,\u{1b}[2J\n")
-    == ["f:2: error: `battery` is a number, but \"\u{fffd}[2J\" isn't"]
+  expect flaws("id,region,battery\na,eu,1\u{1b}[2J\n")
+    == ["f:2: error: `battery` is a number, but \"1\u{fffd}[2J\" isn't"]
 }
 
 // Texts that a looser reader might merge, split or take for missing.

@@ -145,10 +145,10 @@ fn blanks(edit rng: random.Rng) -> Text {
   List.filled_by(rng.below(4), _ => "{characters[rng.below(characters.size)]}").join("")
 }
 
-// Puts a mix of blank characters around every cell of an inventory that has no quotes.
+// Puts a mix of blank characters around every cell's value. No value may hold a comma or a quote.
 pub fn padded(export: Str, seed: u64) -> Text {
   var text = "", rng = random.new(seed)
-  for line in export.lines() {
+  for line in export.replace(`"`, "").lines() {
     cells = line.split(',').map(cell => "\"{blanks(edit rng)}{cell}{blanks(edit rng)}\"")
     text.add("{cells.join(",")}\n")
   }
