@@ -14,7 +14,7 @@ const declarations = """
 
 // Returns each mistake's message, after the text that it points to.
 fn refusals(statements: Str) -> List<Text> {
-  source = "{declarations}\n{statements}"
+  source = "{declarations}\n{statements}\n"
   _ = compile(source) catch rejected {
     return rejected.mistakes.map(m => "{source[m.span.start..m.span.end]}: {m.message}")
   }
@@ -23,7 +23,7 @@ fn refusals(statements: Str) -> List<Text> {
 }
 
 test "a literal is read as its attribute's type" {
-  rollout = compile("{declarations} wave a: 0.25% where battery == 1.10 and 1.10 == installed")
+  rollout = compile("{declarations} wave a: 0.25% where battery == 1.10 and 1.10 == installed\n")
   [Wave { condition: :all_of([:test(first, _), :test(second, wording)]), share, .. }] =
     rollout.waves else panic("there's one wave, with two tests")
   expect share == 0.25 and wording == "1.10 == installed"
@@ -164,7 +164,7 @@ test "a release's name is kept as it's written" {
 
 test "a choice can't be a placeholder too" {
   source = `release "r" attribute a: one of ["EU", "NA"] missing as ["na", "NA"]`
-  expect compile("{source} wave a: 5% where true") fails Rejected { mistakes: [mistake] }
+  expect compile("{source} wave a: 5% where true\n") fails Rejected { mistakes: [mistake] }
     and mistake.span.start == source.size - `"NA"]`.size
     and mistake.message == `"NA" can't be both a choice and a placeholder`
 }
@@ -256,7 +256,7 @@ test "a comparison is accepted just when its types agree, and then it can be eva
       expect refusals(wave).is_empty() == is_sound
       if not is_sound { continue }
 
-      rollout = compile("{declarations} {wave}")
+      rollout = compile("{declarations} {wave}\n")
       cells = ["d", "m", "us", "50", "true", "2.0", "us"]
       readings = List.filled_by(7, at => rollout.attributes[at].kind.parse(cells[at]))
       expect rollout.waves[0].condition.evaluate(readings, [:yes]) != :unknown
@@ -280,7 +280,7 @@ test "two attributes can be compared just when a device could report one value f
   left = each(text_types)
   right = each(text_types)
   declared = "attribute x: {left} attribute y: {right}"
-  rollout = compile("release \"r\" {declared} wave a: 5% where true")
+  rollout = compile("release \"r\" {declared} wave a: 5% where true\n")
   can_agree = ["a", "b", "A"].any(word => {
     _ = inventory.read("id,x,y\nd,{word},{word}\n", rollout.attributes) catch _ { return false }
     true

@@ -3,7 +3,7 @@ import ./inventory
 import ./model { Plan }
 
 fn explain_first(source: Str, csv_text: Str) -> Text {
-  rollout = checker.compile(source)
+  rollout = checker.compile("{source}\n")
   explain(rollout, inventory.read(csv_text, rollout.attributes)[0])
 }
 

@@ -168,6 +168,7 @@ test "a cell is missing just when it's blank or one of its own attribute's place
     attribute region: text missing as [{quoted.join(", ")}]
     attribute battery: number
     wave a: 5% where true
+
     """)
 
   blanked = Row { ..row, region: if words.has(row.region) { :empty } else { row.region } }

@@ -13,6 +13,9 @@ fn with_tool(scene: fn()) {
   })
 }
 
+// Writes a rollout file, and ends its last line.
+fn write_plan(name: Str, text: Str) { write_file(name, "{text}\n") }
+
 fn printed(text: Str) -> CommandResult { CommandResult { stdout: "{text}\n" } }
 
 fn refused(exit_code: u8, text: Str) -> CommandResult {
@@ -27,7 +30,7 @@ test "check accepts the example" with scenarios {
 
 test "check shows where each type mistake is" with scenarios {
   with_tool(() => {
-    write_file(
+    write_plan(
       "bad",
       """
         release "r"
@@ -49,7 +52,7 @@ test "check shows where each type mistake is" with scenarios {
 
 test "a long list of mistakes is cut short" with scenarios {
   with_tool(() => {
-    write_file("bad", "release \"r\" wave a: 5% where true" + "\nor x".repeat(23))
+    write_plan("bad", "release \"r\" wave a: 5% where true" + "\nor x".repeat(23))
     expect run_command("check bad").stderr.ends_with("^\n... and 3 more\n")
   })
 }
@@ -82,7 +85,7 @@ test "run lists each wave's devices" with scenarios {
 test "a rule for devices outside a region never picks one with no region" with scenarios {
   condition = each(`region != "eu"`, `not region == "eu"`, `region not in ["eu"]`, "not inside")
   with_tool(() => {
-    write_file(
+    write_plan(
       "plan",
       """
         release "r"
@@ -98,7 +101,7 @@ test "a rule for devices outside a region never picks one with no region" with s
 
 test "a region with nothing visible in it wasn't reported" with scenarios {
   with_tool(() => {
-    write_file("plan", `release "r" attribute region: text wave outside: 100% where region != "eu"`)
+    write_plan("plan", `release "r" attribute region: text wave outside: 100% where region != "eu"`)
     expect run_command("run plan -", input: "id,region\na,\u{0}\u{0}\nb,\u{200b}\nc,us\n")
       == printed("wave,id\noutside,c")
   })
@@ -106,7 +109,7 @@ test "a region with nothing visible in it wasn't reported" with scenarios {
 
 test "a region that's exported as a placeholder wasn't reported" with scenarios {
   with_tool(() => {
-    write_file(
+    write_plan(
       "plan",
       """
         release "fw-3"
@@ -172,7 +175,7 @@ test "explain finds a device by its id" with scenarios {
 
 test "explain shows a quote and a backslash as a rollout file writes them" with scenarios {
   with_tool(() => {
-    write_file(
+    write_plan(
       "plan",
       """
         release "r"
@@ -210,9 +213,9 @@ test "wherever text is shown in quotes, it reads back as that text" with scenari
   cell = "\"{text.replace(`"`, `""`)}\""
   written = "\"{text.replace(`\`, `\\`).replace(`"`, `\"`)}\""
   with_tool(() => {
-    write_file("plan", `release "r" attribute site: text wave a: 5% where site is missing`)
-    write_file("list", "release \"r\" attribute site: one of [{written}] wave a: 5% where site")
-    write_file("typed", `release "r" attribute site: number wave a: 5% where true`)
+    write_plan("plan", `release "r" attribute site: text wave a: 5% where site is missing`)
+    write_plan("list", "release \"r\" attribute site: one of [{written}] wave a: 5% where site")
+    write_plan("typed", `release "r" attribute site: number wave a: 5% where true`)
     write_file("fleet", "id,site\na,{cell}\n")
     write_file("twice", "id,site\n{cell},\n{cell},\n")
 
@@ -227,7 +230,7 @@ test "wherever text is shown in quotes, it reads back as that text" with scenari
 
 test "a wave or a device is found by its exact name" with scenarios {
   with_tool(() => {
-    write_file(
+    write_plan(
       "plan",
       `release "r" wave ab: 100% where id == "d10" wave A: 100% where id == "D1"`
         + " wave a: 100% where true",
@@ -244,7 +247,7 @@ test "a wave or a device is found by its exact name" with scenarios {
 test "every command refuses a type mistake before it reads the inventory" with scenarios {
   command = each("run bad x", "run bad x --wave a", "summary bad x", "explain bad x th-001")
   with_tool(() => {
-    write_file("bad", `release "r" wave a: 100% where id != 7`)
+    write_plan("bad", `release "r" wave a: 100% where id != 7`)
     outcome = run_command(command)
     expect outcome.exit_code == 1 and outcome.stdout == ""
     expect outcome.stderr.starts_with("bad:1:38: error: ")
@@ -271,7 +274,7 @@ const cut_off =
 
 test "an export that's cut off in its last cell selects nobody" with scenarios {
   with_tool(() => {
-    write_file("plan", abroad_first)
+    write_plan("plan", abroad_first)
     expect run_command("run plan -", input: "id,region\na,us\nb,e") == refused(1, "-:3: {cut_off}")
   })
 }
@@ -286,7 +289,7 @@ test "every command refuses an inventory that's cut at any byte inside a line" w
 
   whole = "id,region\r\na,us\n\n\"b\",\"e\"\"u\"\r\né,東😀\n".bytes
   with_tool(() => {
-    write_file("plan", abroad_first)
+    write_plan("plan", abroad_first)
     for size in 1..whole.size {
       kept = whole[..size]
       if kept.last() == '\n' { continue }
@@ -300,7 +303,7 @@ test "every command refuses an inventory that's cut at any byte inside a line" w
 
 test "two exports that were joined by cat select nobody" with scenarios {
   with_tool(() => {
-    write_file("plan", abroad_first)
+    write_plan("plan", abroad_first)
     write_file("fleet", "\u{feff}id,region\na,us\n\u{feff}region,id\neu,b\n")
     expect run_command("run plan fleet")
       == refused(1, "fleet:3: error: this row repeats the header")
@@ -309,7 +312,7 @@ test "two exports that were joined by cat select nobody" with scenarios {
 
 test "joined exports select nobody, even if an ignored column has another name" with scenarios {
   with_tool(() => {
-    write_file("plan", `release "r" attribute region: text wave a: 100% where region != "eu"`)
+    write_plan("plan", `release "r" attribute region: text wave a: 100% where region != "eu"`)
     write_file("fleet", "id,region,notes\na,us,x\nregion,id,comment\neu,b,y\n")
     expect run_command("run plan fleet")
       == refused(1, "fleet:3: error: this row repeats the header")
@@ -332,7 +335,7 @@ test "a wave for one build doesn't pick a device on another" with scenarios {
 
 test "the first 20 bad rows are shown" with scenarios {
   with_tool(() => {
-    write_file("plan", `release "r" wave a: 5% where true`)
+    write_plan("plan", `release "r" wave a: 5% where true`)
     shown = List.filled_by(20, at => "-:{at + 2}: error: this device has no id").join("\n")
     expect run_command("run plan -", input: "id,x\n" + ",1\n".repeat(20)) == refused(1, shown)
     expect run_command("run plan -", input: "id,x\n" + ",1\n".repeat(21))
@@ -344,19 +347,19 @@ test "an error names only the first few of a long list of choices" with scenario
   with_tool(() => {
     choices = List.filled_by(1000, n => "\"s{n}\"")
     plan = "release \"r\" attribute site: one of [{choices.join(", ")}] wave a: 5% where true"
-    write_file("plan", plan)
+    write_plan("plan", plan)
     message = "`site` is one of {choices[..10].join(", ")} and 990 more, but \"S1\" isn't"
     expect run_command("run plan -", input: "id,site\na,S1\n")
       == refused(1, "-:2: error: {message}")
 
-    write_file("plan", "{plan} and\nsite == \"S1\"")
+    write_plan("plan", "{plan} and\nsite == \"S1\"")
     expect run_command("check plan").stderr.starts_with("plan:2:9: error: {message}\n")
   })
 }
 
 test "nothing is selected if either file has a mistake" with scenarios {
   with_tool(() => {
-    write_file("bad", concat([example_rollout, "wave late: 1% where model > 1"]))
+    write_file("bad", concat([example_rollout, "wave late: 1% where model > 1\n"]))
     outcome = run_command("run bad fleet")
     expect outcome.exit_code == 1 and outcome.stdout == ""
     expect outcome.stderr.starts_with("bad:15:21: error: `model` is text")
@@ -382,7 +385,7 @@ test "a file that can't be read, and a wrong command line" with scenarios {
 test "--wave can't be given twice" with scenarios {
   options = each("--wave early --wave rest", "--wave=early --wave early")
   with_tool(() => {
-    write_file("plan", abroad_first)
+    write_plan("plan", abroad_first)
     outcome = run_command("run plan - {options}", input: "id,region\na,us\nb,eu\n")
     expect outcome.exit_code == 2 and outcome.stdout == ""
     expect outcome.stderr.contains("--wave was given twice")
@@ -400,8 +403,8 @@ test "a reader that goes away ends the tool with 141" with scenarios {
 // Writes the rollout files `old` and `new`, which have the same release and attributes.
 fn write_edit(old_waves: [Str], new_waves: [Str]) {
   top = `release "fw-3" attribute region: text attribute battery: number`
-  write_file("old", "{top}\n{old_waves.join("\n")}")
-  write_file("new", "{top}\n{new_waves.join("\n")}")
+  write_plan("old", "{top}\n{old_waves.join("\n")}")
+  write_plan("new", "{top}\n{new_waves.join("\n")}")
 }
 
 const ten_devices = "id,region,battery\nh,us,90\ng,eu,80\nf,us,45\ne,,70\nd,us,60\nc,eu,42\n"
@@ -439,7 +442,7 @@ test "diff lists the devices that higher percentages add or bring forward" with 
 
 test "each side of a diff reads the inventory by its own declarations" with scenarios {
   with_tool(() => {
-    write_file(
+    write_plan(
       "old",
       """
         release "fw-3"
@@ -449,7 +452,7 @@ test "each side of a diff reads the inventory by its own declarations" with scen
         wave rest: 100% where battery >= 40
         """,
     )
-    write_file(
+    write_plan(
       "new",
       """
         release "fw-3"
@@ -563,8 +566,8 @@ test "--only-adds refuses a change of the release's name, whatever is to be prin
       wave early: 25% where battery >= 40 and region != "eu"
       wave rest: 60% where battery >= 40
       """
-    write_file("old", "release \"fw-3\"\n{rest}")
-    write_file("new", "release \"fw-3b\"\n{rest}")
+    write_plan("old", "release \"fw-3\"\n{rest}")
+    write_plan("new", "release \"fw-3b\"\n{rest}")
     write_file(
       "fleet",
       "id,region,battery\nth-8,us,90\nth-7,eu,80\nth-6,us,45\nth-5,,70\nth-4,us,60\nth-3,eu,42\n"
@@ -608,8 +611,8 @@ test "diff stops at the first file that's refused, just as run does" with scenar
 
   with_tool(() => {
     write_renamed_wave()
-    write_file("bad", `release "r" wave a: 100% where id != 7`)
-    write_file("typed", `release "r" attribute region: number wave a: 100% where true`)
+    write_plan("bad", `release "r" wave a: 100% where id != 7`)
+    write_plan("typed", `release "r" attribute region: number wave a: 100% where true`)
     write_file("cut", monday.trim())
     write_file("binary", [0xff])
     outcome = run_command("diff {command}")
@@ -672,9 +675,9 @@ fn write_recalls() {
     wave early: 75.00% where battery >= 40 and region != "eu"
     wave rest: 100.00% where battery >= 40
     """
-  write_file("plain", "{top}\n{waves}")
-  write_file("recall", "{top}\nexclude where batch in [\"B7\", \"B9\"]\n{waves}")
-  write_file(
+  write_plan("plain", "{top}\n{waves}")
+  write_plan("recall", "{top}\nexclude where batch in [\"B7\", \"B9\"]\n{waves}")
+  write_plan(
     "around",
     """
       {top}
@@ -699,7 +702,7 @@ test "run and --sent leave out the excluded devices" with scenarios {
 
 test "an attribute and a wave can be called exclude, beside an exclusion" with scenarios {
   with_tool(() => {
-    write_file(
+    write_plan(
       "plan",
       """
         release "fw-3"
@@ -771,9 +774,9 @@ test "a device that didn't report its batch is held back, unless the file lets i
     with scenarios {
   with_tool(() => {
     top = `release "r" attribute batch: text missing as ["N/A"] wave all: 100% where id != "e"`
-    write_file("plain", top)
-    write_file("recall", "{top} exclude where batch == \"B7\"")
-    write_file("lenient", "{top} exclude where batch is not missing and batch == \"B7\"")
+    write_plan("plain", top)
+    write_plan("recall", "{top} exclude where batch == \"B7\"")
+    write_plan("lenient", "{top} exclude where batch is not missing and batch == \"B7\"")
     write_file("fleet", "id,batch\na,B1\nb,B7\nc,\nd,N/A\ne,\n")
 
     expect run_command("run recall fleet") == printed("wave,id\nall,a")
@@ -821,7 +824,7 @@ fn excluding(condition: Str) -> Text {
 
 test "an invisible character doesn't make a second device of an excluded one" with scenarios {
   with_tool(() => {
-    write_file("plan", excluding(`batch == "B7"`))
+    write_plan("plan", excluding(`batch == "B7"`))
     expect run_command("run plan -", input: "id,batch\na,B7\na\u{200b},B1\n")
       == refused(1, `-:3: error: the id "a" is already on line 2`)
   })
@@ -829,7 +832,7 @@ test "an invisible character doesn't make a second device of an excluded one" wi
 
 test "an invisible character that's pasted into an exclusion is named" with scenarios {
   with_tool(() => {
-    write_file("plan", excluding("batch in [\"B7\u{200b}\"]"))
+    write_plan("plan", excluding("batch in [\"B7\u{200b}\"]"))
     outcome = run_command("check plan")
     expect outcome.exit_code == 1 and outcome.stdout == ""
     expect outcome.stderr.starts_with(

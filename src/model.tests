@@ -199,7 +199,7 @@ pub fn Plan.text(self, release: Str = "model", shift: Int = 0) -> Text {
     }
   }
 
-  text
+  "{text}\n"
 }
 
 // Uses parentheses only where precedence needs them. `level` is 1 inside `and`, and 2 after `not`.
