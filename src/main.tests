@@ -841,6 +841,18 @@ test "an invisible character that's pasted into an exclusion is named" with scen
   })
 }
 
+test "a rollout file that's cut off inside a number selects nobody" with scenarios {
+  with_tool(() => {
+    write_file(
+      "plan",
+      "release \"fw-3\"\nattribute battery: number\nwave all: 100% where battery >= 4",
+    )
+    outcome = run_command("run plan -", input: "id,battery\na,5\nb,90\n")
+    expect outcome.stdout == "" and outcome.exit_code == 1
+    expect outcome.stderr.starts_with("plan:3:34: {cut_off}\n")
+  })
+}
+
 // Changes one byte, or cuts the text there.
 fn damage(original: [u8], position: u16, new_byte: u8?) -> Text {
   var bytes = copy original
