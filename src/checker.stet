@@ -14,6 +14,9 @@ pub data Rejected { mistakes: List<Mistake> }
 pub fn compile(source: Str) -> Rollout {
   claim if succeeds { rollouts.is_well_typed(result) }
 
+  // A file that stops partway through a line is never accepted.
+  claim if succeeds { source.ends_with("\n") }
+
   // The rollout is the whole file as it's written, so no mistake was skipped or replaced.
   claim if succeeds and syntax.parse(source) returns parsed {
     parsed.release.kind is :string(name)

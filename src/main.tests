@@ -853,6 +853,45 @@ test "a rollout file that's cut off inside a number selects nobody" with scenari
   })
 }
 
+test "every command refuses a rollout file that's cut at any byte inside a line" with scenarios {
+  command = each(
+    "check cut",
+    "run cut fleet",
+    "summary cut fleet",
+    "explain cut fleet th-001",
+    "diff cut plan fleet",
+    "diff plan cut fleet --only-adds",
+  )
+
+  // The last line has mistakes, which a cut hides.
+  whole = "\u{feff}release \"é\"\r\nwave a: 5% where true # 😀\n &\u{2028}x\n".bytes
+  with_tool(() => {
+    for size in 1..whole.size {
+      kept = whole[..size]
+      if kept.last() == '\n' or kept == "\u{feff}".bytes { continue }
+
+      write_file("cut", kept)
+      outcome = run_command(command)
+      expect outcome.exit_code == 1 and outcome.stdout == ""
+      expect outcome.stderr.lines() is [error, _, _]
+        and error.starts_with("cut:{kept.count(byte => byte == '\n') + 1}:")
+        and error.ends_with(cut_off)
+    }
+  })
+}
+
+test "a rollout file that's empty, or isn't UTF-8, isn't said to be cut off" with scenarios {
+  with_tool(() => {
+    write_file("plan", each("", "\u{feff}"))
+    outcome = run_command("check plan")
+    expect outcome.exit_code == 1
+    expect outcome.stderr.starts_with("plan:1:1: error: expected the release's name first")
+
+    write_file("plan", [0xff, 0xfe, '\n', 0])
+    expect run_command("check plan") == refused(2, `rollout: "plan": it isn't UTF-8 text`)
+  })
+}
+
 // Changes one byte, or cuts the text there.
 fn damage(original: [u8], position: u16, new_byte: u8?) -> Text {
   var bytes = copy original
