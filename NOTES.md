@@ -27,6 +27,7 @@ isn't called excluded: it counts as `unknown`, or as `unmatched` where a wave's 
 13. No device that meets an exclusion is in any wave.
 14. Adding an exclusion never selects another device, and never moves one to another wave.
 15. Blank characters at either end of a cell's value never change who is selected.
+16. A rollout file that's cut off partway through a line never selects anybody.
 
 ## Other rules
 - Ids and text are compared exactly, so case matters. Only `true` and `false` in the inventory may
@@ -76,6 +77,8 @@ isn't called excluded: it counts as `unknown`, or as `unmatched` where a wave's 
   a file with no exclusion gets the same error as before.
 - A cut-off inventory's first error is the cut, even if that falls inside a character, and nothing
   else is said of that line. A file with only a byte-order mark counts as empty.
+- A cut-off rollout file's error points to the end of its last line. Either kind of file exits with
+  2, cut or not, if it isn't UTF-8 before its last character.
 - Text that's shown in quotes, by `explain` or in an error, is escaped as in a rollout file.
 - An error names at most ten of an attribute's choices, and a message over 400 bytes loses its
   middle.

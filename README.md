@@ -49,6 +49,11 @@ quietly with 141.
 A file starts with `release "NAME"`, and then has these, with each name declared before it's used.
 Line breaks are just whitespace, and `#` starts a comment.
 
+The last line has to end with a line break, even if it's a comment. Otherwise every command refuses
+the file, since it may have been cut off. **A cut between two lines can't be seen:** if what's left
+is valid, it's run without the exclusions and waves that were lost. So it's safest to write
+exclusions above the waves.
+
 | Statement | Meaning |
 |-|-|
 | `attribute NAME: TYPE` | A column of the inventory. `id` is built in, and is text. |
@@ -179,6 +184,7 @@ are only tested:
 - Turning the results into text.
 
 **Proved of the rollout file:**
+- One whose last line has no line break is never accepted. Decoding its bytes is only tested.
 - A file that's accepted is well typed. Every name is declared once, above its use. A comparison or
   a list has only values of its attribute's type, and only numbers and versions are ordered. Two
   `one of` attributes that are compared have a value in common. No text is compared with a

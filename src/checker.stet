@@ -1,6 +1,6 @@
 // Resolves a rollout file's names and checks its types. A file with any mistake gives no Rollout.
 import ./conditions { Comparison, Condition, Operand, Test }
-import ./mistakes { Mistake }
+import ./mistakes { Mistake, Span }
 import ./rollouts { Attribute, Definition, Percent, Rollout, Wave }
 import ./syntax { Declared, Expression, Statement }
 import ./tokens { Token }
@@ -24,6 +24,12 @@ pub fn compile(source: Str) -> Rollout {
       and translates_file(
         parsed.statements, result.attributes, result.definitions, result.exclusions, result.waves,
       )
+  }
+
+  // What's left of a file that was cut off may be valid, or have mistakes that the whole doesn't.
+  if not source.is_empty() and not source.ends_with("\n") {
+    end = Span { start: source.size, end: source.size }
+    fail Rejected { mistakes: [Mistake(end, mistakes.cut_off)] }
   }
 
   program = syntax.parse(source) catch mistake { fail Rejected { mistakes: [mistake] } }

@@ -37,15 +37,14 @@ pub fn read(text: Str, attributes: [Attribute]) -> List<Device> {
 
   if cut_line(text) is some(line) {
     // The cut comes first, so that it's always shown, and stands for any other flaw in its line.
-    fail Unusable { flaws: [Flaw(line, cut_off)] + loader.flaws.filter(flaw => flaw.line < line) }
+    fail Unusable {
+      flaws: [Flaw(line, mistakes.cut_off)] + loader.flaws.filter(flaw => flaw.line < line),
+    }
   }
 
   if not loader.flaws.is_empty() { fail Unusable { flaws: loader.flaws } }
   loader.devices
 }
-
-const cut_off =
-  "this line has no line break, so the file may be cut off. If it's whole, add a line break"
 
 // Returns the number of the last line, if it has no line break. An empty file has no lines.
 fn cut_line(text: Str) -> Size? {

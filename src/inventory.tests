@@ -83,7 +83,7 @@ test "a row that's cut short isn't taken for missing attributes" {
 
 test "a cut is reported first, and then the rows above it" {
   expect flaws("id,region,battery\n,eu,1\nb,eu,-")
-    == ["f:3: error: {cut_off}", "f:2: error: this device has no id"]
+    == ["f:3: error: {mistakes.cut_off}", "f:2: error: this device has no id"]
 }
 
 test "a cut just after a line break inside a cell is refused too" {

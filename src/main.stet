@@ -53,12 +53,14 @@ fn rejection<T>(errors: [T], render: fn(T) -> Text) -> Failure {
 }
 
 fn load_rollout(file: cli.File) -> Rollout {
-  text = io.read_text(file.path()) catch e { fail Failure.cannot_run("{e}") }
+  text = read_source(file.path()) catch e { fail Failure.cannot_run("{e}") }
   source = text.trim_prefix("\u{feff}")  // Some editors begin a file with a byte-order mark.
   checker.compile(source) catch rejected {
     fail rejection(rejected.mistakes, mistake => mistake.render(file.text(), source))
   }
 }
+
+fn read_source(path: Path) -> Text { decode(io.read(path)) else fail io.error(path, :not_utf8) }
 
 fn load_devices(file: cli.FileOrDash, rollout: Rollout) -> List<Device> {
   parse_devices(file, read_export(file), rollout)
@@ -66,7 +68,7 @@ fn load_devices(file: cli.FileOrDash, rollout: Rollout) -> List<Device> {
 
 fn read_export(file: cli.FileOrDash) -> Text {
   bytes = io.reader_or_stdin(file.path()).read_all() catch e { fail Failure.cannot_run("{e}") }
-  bytes.utf8() else decode_cut(bytes) else fail Failure.cannot_run("{file.text()} isn't UTF-8 text")
+  decode(bytes) else fail Failure.cannot_run("{file.text()} isn't UTF-8 text")
 }
 
 fn parse_devices(file: cli.FileOrDash, text: Str, rollout: Rollout) -> List<Device> {
@@ -75,8 +77,9 @@ fn parse_devices(file: cli.FileOrDash, text: Str, rollout: Rollout) -> List<Devi
   }
 }
 
-// Accepts UTF-8 that stops inside a character, so that it's reported as any other cut is.
-fn decode_cut(bytes: [u8]) -> Text? {
+// Accepts UTF-8 even if it stops inside a character, so that it's reported as any other cut is.
+fn decode(bytes: [u8]) -> Text? {
+  if bytes.utf8() is some(text) { return text }
   if bytes.trim_partial_char().utf8() is none { none } else { bytes.utf8_lossy() }
 }
 

@@ -901,7 +901,7 @@ fn damage(original: [u8], position: u16, new_byte: u8?) -> Text {
 }
 
 test "a damaged rollout file is accepted or explained" (position: u16, new_byte: u8?) {
-  source = damage(example_rollout, position, new_byte)
+  source = damage(example_rollout, position, new_byte) + each("", "\n")
   _ = checker.compile(source) catch rejected {
     expect not rejected.mistakes.is_empty()
     for mistake in rejected.mistakes { expect mistake.render("plan", source).ends_with("^") }

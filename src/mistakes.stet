@@ -10,6 +10,10 @@ pub data Span { start: Size, end: Size }
 // limit, they could take far more memory than the file does.
 pub const max_message_bytes = 400
 
+// This is said of an inventory too.
+pub const cut_off =
+  "this line has no line break, so the file may be cut off. If it's whole, add a line break"
+
 pub type Mistake { pub readonly span: Span, pub readonly message: Text }
   claim @message.size <= max_message_bytes
 
