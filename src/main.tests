@@ -892,6 +892,26 @@ test "a rollout file that's empty, or isn't UTF-8, isn't said to be cut off" wit
   })
 }
 
+test "an exclusion of a range of versions doesn't let them through" with scenarios {
+  with_tool(() => {
+    write_plan(
+      "plan",
+      """
+        release "fw-3"
+        attribute installed: version
+        exclude where installed in [2.1-2.4]
+        wave all: 100% where true
+        """,
+    )
+    outcome =
+      run_command(each("run plan -", "check plan"), input: "id,installed\na,2.1\nb,2.2\nc,2.4\n")
+    expect outcome.stdout == "" and outcome.exit_code == 1
+    expect outcome.stderr.starts_with(
+      "plan:3:29: error: 2.1-2.4 would be one pre-release, so write a range with `>=` and `<=`\n"
+    )
+  })
+}
+
 // Changes one byte, or cuts the text there.
 fn damage(original: [u8], position: u16, new_byte: u8?) -> Text {
   var bytes = copy original
