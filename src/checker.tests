@@ -62,6 +62,42 @@ test "a plus is only a build in a version" {
   expect refusals(`wave a: 5% where battery < 1e+2 and model == "2.4.0+a"`).is_empty()
 }
 
+const places_for_versions: List<Text> = [
+  "exclude where installed in [1.0, X]",
+  "let a = installed not in [X]",
+  "let a = X != installed",
+  "wave a: 5% where not installed <= X",
+]
+
+const range_ends: List<Text> = ["2.1", "0.0", "10.20.30", "02.4.0-1", "2.4-rc.1", "2.4.0+b7"]
+
+test "no two versions that are joined by a dash pass for one" {
+  place = "{each(places_for_versions)} wave last: 5% where true"
+  for low in range_ends + ["2"] {
+    for high in range_ends {
+      expect refusals(place.replace("X", "{low}-{high}")) is [only]
+        and only.starts_with("{low}-{high}: ")
+        and only.ends_with("write a range with `>=` and `<=`")
+    }
+  }
+}
+
+test "any other dash in a version begins or continues a pre-release" {
+  place = "{each(places_for_versions)} wave last: 5% where true"
+  for version in [
+    "2.4.0-1", "2.4.0-rc.1", "2-4", "2.1-3", "2.4-1.rc", "2.4-1a.2", "2.4-rc1.2", "2-a-.1",
+  ] {
+    expect refusals(place.replace("X", version)).is_empty()
+  }
+}
+
+test "only a version in a condition is taken for a range" {
+  wave = `wave a: 5% where battery > -3.5 and model == "1.0.0-0.3.7"`
+  rollout = compile("{declarations} {wave}\n")
+  export = "id,model,region,battery,beta,installed,home\na,,,,,1.0.0-0.3.7,\n"
+  expect inventory.read(export, rollout.attributes)[0].readings[5]?.spelling() == "1.0.0-0.3.7"
+}
+
 test "two `one of` attributes that share no value can't be compared" {
   found = refusals(`attribute sold: one of ["EU", "US"] wave a: 100% where region != sold`)
   expect found == ["sold: `region` is one of \"eu\", \"us\", but `sold` is one of \"EU\", \"US\""]
