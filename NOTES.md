@@ -58,6 +58,8 @@ isn't called excluded: it counts as `unknown`, or as `unmatched` where a wave's 
   as in `1e3`.
 - A version has no leading `v`, and each of its numbers is below 2^63. `2.4.0-rc.1` is below
   `2.4.0`.
+- A version that looks like a range and has a build too gets the error about ranges. What isn't a
+  version at all, such as `2.x-2.4`, gets the error about its type.
 - Waves are listed in the file's order, and each wave's ids in byte order.
 - Where a wave's condition is true and an exclusion is unknown, `explain` says `not taken, as an
   exclusion is unknown`, whatever the device's bucket.

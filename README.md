@@ -113,6 +113,12 @@ as in `U+200B`. Those in the middle of a text are kept, and so is all of the rel
 **Builds** aren't compared. In the inventory, the `+b7` of `2.4.0+b7` is ignored, and in a condition
 it's a mistake. To match a build, declare the attribute as `text`.
 
+**A range of versions** is written `installed >= 2.1 and installed <= 2.4`. In a condition, `2.1-2.4`
+is a mistake, as is any version in which a `-` is followed by digits, a dot and a digit. That rule
+has two limits. **`2-4` is still a pre-release** of 2, and matches no range. And a real pre-release
+such as `1.0.0-0.3.7` can be named only if the attribute is declared as `text`, though an inventory
+may report it as a version.
+
 **Percentages.** Each device has a bucket from 0.00 to 99.99, and a wave of 25% reaches the matching
 devices whose bucket is below 25. That's about a quarter of them, and not an exact count, which
 would depend on the rest of the inventory. The bucket is the first four bytes of the SHA-256 of
@@ -198,7 +204,7 @@ are only tested:
   it takes one. For `diff`, that's on both sides.
 
 Parsing is only tested. So are how a number, version, boolean or percentage is read, here or in the
-inventory, and that the deepest nesting fits the stack.
+inventory, that a range such as `2.1-2.4` is refused, and that the deepest nesting fits the stack.
 
 **Proved of the inventory:**
 - One whose last line has no line break is never accepted.

@@ -5,6 +5,7 @@ import ./rollouts { Attribute, Definition, Percent, Rollout, Wave }
 import ./syntax { Declared, Expression, Statement }
 import ./tokens { Token }
 import ./values { Type, Value }
+import ./versions
 
 part translation
 
@@ -354,6 +355,13 @@ fn literal(token: Token, subject: Attribute) -> Value {
       fail mistake_at(token, "{describe(subject)}, but {token.text} isn't in quotes")
     }
     else => none
+  }
+
+  if value is some(:version(_)) and versions.looks_like_range(token.text) {
+    fail mistake_at(
+      token,
+      "{token.text} would be one pre-release, so write a range with `>=` and `<=`",
+    )
   }
 
   if value is some(:version(_)) and token.text.has('+') {

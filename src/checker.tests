@@ -75,9 +75,10 @@ test "no two versions that are joined by a dash pass for one" {
   place = "{each(places_for_versions)} wave last: 5% where true"
   for low in range_ends + ["2"] {
     for high in range_ends {
+      has_two_builds = low.has('+') and high.has('+')  // Then it isn't a version at all.
       expect refusals(place.replace("X", "{low}-{high}")) is [only]
         and only.starts_with("{low}-{high}: ")
-        and only.ends_with("write a range with `>=` and `<=`")
+        and only.ends_with(if has_two_builds { "isn't" } else { "a range with `>=` and `<=`" })
     }
   }
 }

@@ -34,6 +34,15 @@ pub fn parse(text: Str) -> Version? {
   Version { numbers, is_final: suffix is none, pre_release }
 }
 
+// Says whether a dash is followed by digits, a dot and a digit, as if it began a second version.
+pub fn looks_like_range(text: Str) -> Bool {
+  suffix = text.cut('-').1 else return false
+  suffix.split('-').any(part => {
+    (major, some(rest)) = part.cut('.') else return false
+    not major.is_empty() and major.bytes.all(c => c.is_digit()) and rest.get(0) is some('0'..='9')
+  })
+}
+
 // Writes at least three numbers, as is usual.
 pub fn Version.spelling(self) -> Text {
   var numbers = @numbers.map(number => "{number}")
