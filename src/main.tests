@@ -407,6 +407,13 @@ fn write_edit(old_waves: [Str], new_waves: [Str]) {
   write_plan("new", "{top}\n{new_waves.join("\n")}")
 }
 
+fn not_only_adds(count: Str, first: Str) -> CommandResult {
+  refused(
+    4,
+    "rollout: this edit drops, displaces or stops excluding {count}, starting with \"{first}\"",
+  )
+}
+
 const ten_devices = "id,region,battery\nh,us,90\ng,eu,80\nf,us,45\ne,,70\nd,us,60\nc,eu,42\n"
   + "b,us,\na,us,99\nZ,us,75\n\"q,1\",eu,10\n"
 
@@ -766,7 +773,49 @@ test "diff gives an exclusion as a reason, and --only-adds refuses a new one" wi
       == printed("id,change,from,to,why\nd,dropped,early,,excluded\nf,added,,early,excluded")
     expect run_command("diff plain recall fleet --only-adds")
       == refused(4, `rollout: this edit drops or displaces 3 devices, starting with "a"`)
-    expect run_command("diff recall plain fleet --only-adds").exit_code == 0
+  })
+}
+
+test "--only-adds refuses to delete an exclusion, whatever is to be printed" with scenarios {
+  options = each("", "--counts", "--sent rest", "--sent early --wave rest")
+  with_tool(() => {
+    write_recalls()
+    expect run_command("diff recall plain fleet {options} --only-adds")
+      == not_only_adds("3 devices", "a")
+
+    // This edit drops one device, and lets another in.
+    expect run_command("diff around recall fleet {options} --only-adds")
+      == not_only_adds("2 devices", "d")
+  })
+}
+
+test "--only-adds refuses an excluded device that's added to a new wave" with scenarios {
+  with_tool(() => {
+    top = `release "fw-3" attribute batch: text attribute battery: number`
+    early = "wave early: 100.00% where battery >= 40"
+    write_plan("old", "{top} exclude where batch == \"B7\" {early}")
+    write_plan("new", "{top} {early} wave rest: 100.00% where true")
+    write_file("fleet", "id,batch,battery\nth-1,B1,90\nth-2,B1,10\nth-3,B7,10\n")
+    expect run_command("diff old new fleet") == printed("""
+      id,change,from,to,why
+      th-2,added,,rest,no such wave
+      th-3,added,,rest,no such wave
+      """)
+    expect run_command("diff old new fleet --only-adds") == not_only_adds("1 device", "th-3")
+  })
+}
+
+test "--only-adds lets in a device that's new, or whose exclusion was unknown" with scenarios {
+  with_tool(() => {
+    top = `release "fw-3" attribute installed: version attribute temp: number`
+    rest = "installed in [2.4.0-1, 2.4.0-rc.1] wave all: 100.00% where temp > -3.5"
+    write_plan("old", "{top} exclude where {rest}")
+    write_plan("new", "{top} exclude where installed is not missing and {rest}")
+    export = "id,installed,temp\na,2.4.0-1,5\nb,2.4.0-rc.1,5\nc,,5\nd,2.1-2.4,5\n"
+    write_file("mon", export)
+    write_file("tue", "{export}e,1.0.0-0.3.7,-3\nf,2.3,-4\n")
+    expect run_command("diff old new tue --old-inventory mon --only-adds")
+      == printed("id,change,from,to,why\nc,added,,all,unknown\ne,added,,all,no such device")
   })
 }
 
