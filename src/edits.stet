@@ -9,6 +9,10 @@ spec fn Side.has_sent(self, id: Str, last_sent: Size) -> Bool {
   @taker(id) is some(wave) and wave <= last_sent
 }
 
+spec fn Side.excludes(self, id: Str) -> Bool {
+  @position(id) is some(at) and rollouts.meets_exclusion(@rollout, @devices[at]) == :yes
+}
+
 proof fn found_by_id(side: Side) {
   claim every at, device in side.devices { side.position(device.id) == at }
 }
@@ -80,4 +84,17 @@ pub proof fn raising_is_no_setback(before: Side, after: Side) {
 pub proof fn nobody_is_lost(before: Side, after: Side, id: Text) {
   require every change in between(before, after) { not change.is_setback() }
   claim if before.taker(id) is not none { after.taker(id) is not none }
+}
+
+// An edit that passes `--only-adds` selects no device that was excluded.
+pub proof fn excluded_stay_out(before: Side, after: Side, id: Text) {
+  require every change in between(before, after) { not change.is_setback() }
+  claim if before.excludes(id) { after.taker(id) is none }
+}
+
+// Any other device may be added.
+pub proof fn others_may_be_added(before: Side, after: Side) {
+  claim every change in between(before, after) {
+    if change.from is none and not before.excludes(change.id) { not change.is_setback() }
+  }
 }

@@ -405,6 +405,18 @@ pub fn differences(before: Edition, after: Edition) -> List<List<Text>> {
   rows
 }
 
+// Returns the ids for which `--only-adds` refuses the edit.
+pub fn objections(before: Edition, after: Edition) -> List<Text> {
+  recalled = before.plan.recalled()
+  excluded = before.units().filter(unit => recalled.holds(unit) == true).map(unit => unit.id)
+  refused = differences(before, after).filter(row => {
+    [id, change, _, _, why] = row else panic("a row has five cells")
+    change == "dropped" or (change == "moved" and why != "taken earlier") or excluded.has(id)
+  })
+
+  refused.map(row => row[0])
+}
+
 // Returns the lines that explain each statement. `verdicts` has the words for each wave.
 pub fn Plan.explanation(self, unit: Unit, verdicts: [Text]) -> List<Text> {
   var definitions = List<Rule>(), lets = List<Text>(), waves = List<Text>()

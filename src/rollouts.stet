@@ -60,7 +60,7 @@ pub fn evaluate_definitions(definitions: [Definition], readings: Readings) -> Li
 }
 
 // Says whether the device meets an exclusion. That's only false if it's false of every one.
-spec fn meets_exclusion(rollout: Rollout, device: Device) -> Truth {
+pub spec fn meets_exclusion(rollout: Rollout, device: Device) -> Truth {
   truths = named_meanings(rollout.definitions, device.readings)
   if rollout.exclusions.any(rule => meaning(rule, device.readings, truths) == :yes) { return :yes }
   if rollout.exclusions.all(rule => meaning(rule, device.readings, truths) == :no) { return :no }
