@@ -28,6 +28,7 @@ isn't called excluded: it counts as `unknown`, or as `unmatched` where a wave's 
 14. Adding an exclusion never selects another device, and never moves one to another wave.
 15. Blank characters at either end of a cell's value never change who is selected.
 16. A rollout file that's cut off partway through a line never selects anybody.
+17. An edit that passes `--only-adds` selects no device that OLD excluded.
 
 ## Other rules
 - Ids and text are compared exactly, so case matters. Only `true` and `false` in the inventory may
@@ -69,7 +70,8 @@ isn't called excluded: it counts as `unknown`, or as `unmatched` where a wave's 
 - Without `--old-inventory`, the one inventory has to be acceptable to both rollout files.
 - `--only-adds` judges every device, even with `--sent` or `--wave`. The first that it names is the
   first in byte order.
-- Renaming a wave that has devices fails `--only-adds`.
+- Renaming a wave that has devices fails `--only-adds`. With `--old-inventory`, so does an unchanged
+  file, if it now selects a device whose earlier readings met an exclusion.
 - Only one syntax error is reported, and a stray character or unclosed text comes before any other.
   Other mistakes are reported together, up to 20, with one for each bad comparison or row. The
   inventory isn't read until the rollout file has none, nor past a row that isn't valid CSV or has

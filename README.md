@@ -175,9 +175,12 @@ it the export that was used then, by `--old-inventory`. With a later export, a d
 have changed could be sent the update twice, or not at all.
 
 **`--only-adds`** is for a script that approves edits, and goes with any of these. If any device is
-dropped, or is moved with a `why` other than `taken earlier`, it prints nothing and exits with 4.
-Standard error gives how many there are, and the first one's id. So it refuses an exclusion that
-drops a device, and renaming a wave that has devices. Without this option, differences exit with 0.
+dropped, is moved with a `why` other than `taken earlier`, or is added though it meets an exclusion
+of OLD on OLD's inventory, it prints nothing and exits with 4. Standard error gives how many there
+are, and the first one's id. So it refuses a new exclusion that drops a device, deleting one that
+kept a device out, and renaming a wave that has devices. A device may still be added if OLD's
+inventory lacks it, or OLD's exclusions are only unknown for it. Without this option, differences
+exit with 0.
 
 ## What's proved, and what's tested
 
@@ -256,8 +259,10 @@ The bucket's formula and its even spread, and the order of versions, are only te
 - With `--sent`, each wave has just the ids that `run` lists for it, less those that OLD puts in a
   wave that has gone out. They're sorted, and none is repeated.
 - On one inventory, raising any number of percentages gives no row that `--only-adds` refuses.
-- If `--only-adds` refuses no row, every device that OLD selects is selected by NEW too. NEW may
-  still select devices that OLD excluded, or have its waves in another order.
+- If `--only-adds` refuses no row, every device that OLD selects is selected by NEW too, and NEW
+  selects none that meets an exclusion of OLD on OLD's inventory. NEW may still have its waves in
+  another order.
+- `--only-adds` refuses no row that adds any other device.
 
 The numbers in `--counts`, a row's `change`, and which moves `--only-adds` refuses are only tested.
 

@@ -88,7 +88,13 @@ fn Side.why_not(self, device: Size?, wave_name: Str) -> Reason {
 }
 
 // A device whose wave differs. `why` is about its `from` wave, or its `to` wave if it was added.
-pub data Change { id: Str, from: Str?, to: Str?, why: Reason }
+pub data Change {
+  id: Str,
+  from: Str?,
+  to: Str?,
+  why: Reason,
+  was_excluded: Bool,  // It's added, though it met an old exclusion on the old inventory.
+}
 
 pub type Kind = added | moved | dropped
 
@@ -96,10 +102,10 @@ pub fn Change.kind(self) -> Kind {
   if @from is none { :added } else if @to is none { :dropped } else { :moved }
 }
 
-// Says whether the device loses its place, which is what `--only-adds` forbids.
+// Says whether the device loses its place or its exclusion, which is what `--only-adds` forbids.
 pub fn Change.is_setback(self) -> Bool {
   match @kind() {
-    :added => false
+    :added => @was_excluded
     :moved => @why != :taken_earlier
     :dropped => true
   }
@@ -118,7 +124,13 @@ fn change_of(id: Str, before: Side, old_at: Size?, after: Side, new_at: Size?) -
     before.why_not(old_at, try to)
   }
 
-  Change { id, from, to, why }
+  // A device's reason already says whether it was excluded, unless its wave is new.
+  was_excluded = from is none and match why {
+    :no_such_wave => old_at is some(at) and before.rollout.excludes(before.devices[at])
+    else => why == :excluded
+  }
+
+  Change { id, from, to, why, was_excluded }
 }
 
 // Returns a change for each device whose wave differs, in the order of their ids.

@@ -39,6 +39,7 @@ spec fn is_true(change: Change, before: Side, after: Side) -> Bool {
   change.from == before.listed_in(change.id)
     and change.to == after.listed_in(change.id)
     and change.from != change.to
+    and change.was_excluded == before.excludes(change.id)
     and if change.from is some(name) {
       after.has_reason(change.id, name, change.why)
     } else {

@@ -28,7 +28,8 @@ data DiffOptions {
   counts: Bool,  // count the changes in each wave, and don't list them
   sent: Text?,  // list what's still to be sent, if the old waves have gone out through this one
   wave: Text?,  // with --sent, print only the ids that are left in this new wave
-  only_adds: Bool,  // exit with 4 if any device is dropped, or moved but not taken earlier
+  // exit with 4 if a device is dropped, displaced, or added though it was excluded
+  only_adds: Bool,
 }
   where not counts or sent is none, "--counts can't be given with --sent",
     wave is none or sent is not none, "--wave needs --sent"
@@ -93,8 +94,9 @@ fn refuse_setbacks(changed: [Change]) {
   first = changed.first_where(change => change.is_setback()) else return
   count = changed.count(change => change.is_setback())
   noun = if count == 1 { "device" } else { "devices" }
+  id = values.quoted(first.id)
   fail Failure.not_only_adds(
-    "this edit drops or displaces {count} {noun}, starting with {values.quoted(first.id)}"
+    "this edit drops, displaces or stops excluding {count} {noun}, starting with {id}"
   )
 }
 

@@ -581,7 +581,7 @@ test "--only-adds refuses a change of the release's name, whatever is to be prin
         + "th-2,us,\nth-1,us,99\n",
     )
     expect run_command("diff old new fleet {options} --only-adds")
-      == refused(4, `rollout: this edit drops or displaces 2 devices, starting with "th-6"`)
+      == not_only_adds("2 devices", "th-6")
   })
 }
 
@@ -589,14 +589,13 @@ test "--only-adds counts a device that's moved for any reason but an earlier wav
   with_tool(() => {
     write_renamed_wave()
     expect run_command("diff old new tue --old-inventory mon --only-adds")
-      == refused(4, `rollout: this edit drops or displaces 4 devices, starting with "a"`)
+      == not_only_adds("4 devices", "a")
 
     write_edit(
       ["wave a: 100% where battery >= 80", "wave b: 100% where true"],
       ["wave a: 100% where battery >= 90", "wave b: 100% where true"],
     )
-    expect run_command("diff old new mon --only-adds")
-      == refused(4, `rollout: this edit drops or displaces 1 device, starting with "b"`)
+    expect run_command("diff old new mon --only-adds") == not_only_adds("1 device", "b")
     expect run_command("diff new old mon --only-adds")
       == printed("id,change,from,to,why\nb,moved,b,a,taken earlier")
   })
@@ -771,8 +770,7 @@ test "diff gives an exclusion as a reason, and --only-adds refuses a new one" wi
     write_recalls()
     expect run_command("diff recall around fleet")
       == printed("id,change,from,to,why\nd,dropped,early,,excluded\nf,added,,early,excluded")
-    expect run_command("diff plain recall fleet --only-adds")
-      == refused(4, `rollout: this edit drops or displaces 3 devices, starting with "a"`)
+    expect run_command("diff plain recall fleet --only-adds") == not_only_adds("3 devices", "a")
   })
 }
 

@@ -67,6 +67,14 @@ pub spec fn meets_exclusion(rollout: Rollout, device: Device) -> Truth {
   :unknown
 }
 
+pub fn Rollout.excludes(self, device: Device) -> Bool {
+  proved require applies_to(self, device)
+  claim result == (meets_exclusion(self, device) == :yes)
+
+  named = evaluate_definitions(@definitions, device.readings)
+  conditions.evaluate_any(@exclusions, device.readings, named) == :yes
+}
+
 // How a device stands with one wave, leaving aside the other waves. It's `maybe_excluded` if it
 // matches but an exclusion is unknown, since taking it would rely on what it didn't report.
 pub type Standing = excluded | unmatched | unknown | maybe_excluded | beyond_share | within_share

@@ -102,6 +102,13 @@ drops = [
 ]
 assert rollout("diff", "plan", "recall", "fleet.csv").splitlines()[1:] == drops
 
+# Undoing the recall is refused, but not on account of the devices whose region is unknown.
+undo = [os.environ["PROGRAM"], "diff", "recall", "plan", "fleet.csv", "--only-adds"]
+refusal = subprocess.run(undo, capture_output=True, text=True)
+let_in = sorted(n for n in excluded if waves[n])
+assert (refusal.returncode, refusal.stdout) == (4, "")
+assert refusal.stderr.endswith(f' {len(let_in)} devices, starting with "{name(let_in[0])}"\n')
+
 *table, _, total = rollout("summary", "recall", "fleet.csv").splitlines()
 assert [line.split()[-1] for line in table] == ["excluded", *[str(len(excluded))] * 3]
 assert total == f"Selected {len(rows) - len(drops)} of {DEVICES}."
