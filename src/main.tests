@@ -959,6 +959,18 @@ test "an exclusion of a range of versions doesn't let them through" with scenari
   })
 }
 
+test "the advice for a misspelled exclude names it" with scenarios {
+  above = each("", "exclude where false")
+  with_tool(() => {
+    write_plan("plan", "release \"fw-3\" {above}\nexlude where true\nwave all: 100% where true")
+    expect run_command("check plan") == refused(1, """
+      plan:2:1: error: expected `attribute`, `let`, `exclude` or `wave`, but found `exlude`
+        | exlude where true
+        | ^^^^^^
+      """)
+  })
+}
+
 // Changes one byte, or cuts the text there.
 fn damage(original: [u8], position: u16, new_byte: u8?) -> Text {
   var bytes = copy original
