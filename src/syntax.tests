@@ -92,6 +92,28 @@ test "a mistake in the syntax says what was expected" {
   expect refusal("release \"r\" {statement}") == expected
 }
 
+// A new kind of statement won't compile until it's here. Give it a line in the test below too.
+table first_word(statement: Statement) -> Str {
+  :attribute(_, _, _) => "attribute"
+  :definition(_, _)   => "let"
+  :exclusion(_)       => "exclude"
+  :wave(_, _, _)      => "wave"
+}
+
+test "whichever statement is misspelled, the advice has the right word" {
+  source = """
+    release "r"
+    attribute a: text
+    let b = true
+    exclude where b
+    wave c: 5% where b
+    """
+  for statement in parse(source).statements {
+    word = first_word(statement)
+    expect refusal(source.replace(word, word[1..])).contains("`{word}`")
+  }
+}
+
 test "nesting is limited, but a long chain isn't" {
   expect shape_of("(".repeat(255) + "a" + ")".repeat(255)) == "a"
   expect refusal("release \"r\" let a = " + each("(", "not ").repeat(256) + "b")
