@@ -77,8 +77,6 @@ isn't called excluded: it counts as `unknown`, or as `unmatched` where a wave's 
   inventory isn't read until the rollout file has none, nor past a row that isn't valid CSV or has
   the wrong number of cells.
 - While a `one of` list has a mistake, conditions on its attribute are checked as if it were `text`.
-- The syntax error for a stray word lists `attribute`, `let` and `wave`, and not `exclude`, so that
-  a file with no exclusion gets the same error as before.
 - A cut-off inventory's first error is the cut, even if that falls inside a character, and nothing
   else is said of that line. A file with only a byte-order mark counts as empty.
 - A cut-off rollout file's error points to the end of its last line. Either kind of file exits with

@@ -67,7 +67,7 @@ fn Parser.statement(edit self) -> Statement {
     @require_next("where")
     :wave(name, share, @disjunction())
   } else {
-    fail @expected("`attribute`, `let` or `wave`")
+    fail @expected("`attribute`, `let`, `exclude` or `wave`")
   }
 }
 

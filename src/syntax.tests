@@ -70,7 +70,7 @@ test "a mistake in the syntax says what was expected" {
     ("exclude where", ": expected a condition, but found the end of the file"),
     (
       "let a = b and exclude where c",
-      "where: expected `attribute`, `let` or `wave`, but found the keyword `where`",
+      "where: expected `attribute`, `let`, `exclude` or `wave`, but found the keyword `where`",
     ),
     ("let in = true", "in: expected a name, but found the keyword `in`"),
     ("let a = b = 1", "=: expected `==` to compare two values, but found `=`"),
@@ -85,8 +85,11 @@ test "a mistake in the syntax says what was expected" {
     ("attribute a: text missing as []", "]: expected a value, but found `]`"),
     ("attribute a: text missing [1]", "[: expected `as`, but found `[`"),
     ("let a = b in [1 2]", "2: expected `,` or `]`, but found `2`"),
-    ("let a = 1 < b < 3", "<: expected `attribute`, `let` or `wave`, but found `<`"),
-    ("let a = b \"or\" c", "\"or\": expected `attribute`, `let` or `wave`, but found `\"or\"`"),
+    ("let a = 1 < b < 3", "<: expected `attribute`, `let`, `exclude` or `wave`, but found `<`"),
+    (
+      "let a = b \"or\" c",
+      "\"or\": expected `attribute`, `let`, `exclude` or `wave`, but found `\"or\"`",
+    ),
   )
 
   expect refusal("release \"r\" {statement}") == expected
