@@ -1,11 +1,5 @@
 # Notes
 
-## Open question
-Is it right to hold back a device for which an exclusion is unknown, as when it didn't report its
-batch? The ticket only speaks of a device that meets one. But this one may be in the recalled batch,
-and picking it would break rule 3. So it's in no wave, just as with `and not recalled` on each. It
-isn't called excluded: it counts as `unknown`, or as `unmatched` where a wave's condition is false.
-
 ## Rules that must always hold
 1. Raising a wave's percentage only ever adds devices to it, and drops nobody from the rollout. It
    may move devices into that wave from later ones.
