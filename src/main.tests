@@ -61,6 +61,13 @@ test "a file saved on Windows is read" with scenarios {
   with_tool(() => {
     write_file("plan", "\u{feff}release \"r\" # note\r\nwave a: 5% where true\r\n")
     expect run_command("check plan") == printed("plan: no mistakes in 1 wave")
+
+    write_file(
+      "plan",
+      "\u{feff}release \"fw-3\"\r\nattribute beta: boolean # opted in\r\n"
+        + "wave testers: 100% where beta\r\nwave rest: 0.01% where true\r\n",
+    )
+    expect run_command("check plan") == printed("plan: no mistakes in 2 waves")
   })
 }
 
@@ -79,6 +86,14 @@ test "run lists each wave's devices" with scenarios {
     expect run_command("run plan - --wave testers", input: example_fleet) == printed("th-001")
     expect run_command("run plan fleet --wave late")
       == refused(2, `rollout: there's no wave called "late"`)
+  })
+}
+
+test "percentages are running totals" with scenarios {
+  with_tool(() => {
+    write_plan("plan", `release "fw-3" wave early: 39.40% where true wave next: 78.37% where true`)
+    write_file("fleet", "id\nth-8\nth-7\nth-6\nth-5\nth-4\nth-3\nth-2\nth-1\n")
+    expect run_command("run plan fleet --wave next") == printed("th-1\nth-4\nth-6\nth-7")
   })
 }
 
@@ -160,6 +175,34 @@ test "summary counts each wave's devices" with scenarios {
       everyone   100%      3              4             0        1          4
 
       Selected 7 of 12.
+      """)
+  })
+}
+
+test "summary counts a device as unknown unless what it did report settles it" with scenarios {
+  with_tool(() => {
+    write_plan(
+      "plan",
+      """
+        release "fw-3"
+        attribute region: one of ["eu", "us"]
+        attribute installed: version
+        let old = installed < 2.10
+        wave abroad: 50.00% where old and not region == "eu"
+        wave rest: 100.00% where old
+        """,
+    )
+    write_file(
+      "fleet",
+      "id,region,installed\nth-1,us,2.9\nth-2,us,2.10.0-rc.1\nth-3,,2.9.9\nth-4,eu,2.2\n"
+        + "th-5,us,2.10.0\nth-6,us,\nth-7,,3\nth-8,us,1.0+b7\n",
+    )
+    expect run_command("summary plan fleet") == printed("""
+      wave    share  taken  taken earlier  beyond share  unknown  unmatched
+      abroad    50%      2              0             1        2          3
+      rest     100%      3              2             0        1          2
+
+      Selected 5 of 8.
       """)
   })
 }
@@ -626,6 +669,14 @@ test "diff stops at the first file that's refused, just as run does" with scenar
   })
 }
 
+test "diff looks for the wave of --sent before it checks an inventory" with scenarios {
+  with_tool(() => {
+    write_edit(["wave pilot: 5% where true"], ["wave canary: 5% where true"])
+    expect run_command("diff old new - --sent canary", input: "id\na\na\n")
+      == refused(2, `rollout: there's no wave called "canary" in old`)
+  })
+}
+
 test "after --, the same word may name both rollout files" with scenarios {
   with_tool(() => {
     write_file("--counts", example_rollout)
@@ -841,6 +892,61 @@ test "a device that didn't report its batch is held back, unless the file lets i
   })
 }
 
+const by_battery = """
+  release "fw-3"
+  attribute batch: text
+  attribute battery: number
+  exclude where batch == "B7"
+  wave none: 0.00% where battery >= 40
+  wave full: 100.00% where battery >= 90
+  wave rest: 100.00% where battery >= 40
+  """
+
+const with_gaps = "id,batch,battery\na,,50\nb,B7,95\nc,B1,95\nd,,10\ne,B1,\nf,B1,50\n"
+
+test "an unknown exclusion is the reason wherever the condition is true, even at 0%"
+    with scenarios {
+  with_tool(() => {
+    write_plan("plan", by_battery)
+    write_file("fleet", with_gaps)
+    expect run_command("summary plan fleet") == printed("""
+      wave  share  taken  taken earlier  beyond share  unknown  unmatched  excluded
+      none     0%      0              0             2        2          1         1
+      full   100%      1              0             0        1          3         1
+      rest   100%      1              1             0        2          1         1
+
+      Selected 2 of 6.
+      """)
+    expect run_command("explain plan fleet a") == printed("""
+      a is not in any wave.
+      Its bucket for fw-3 is 24.84.
+
+      exclusion 1
+        unknown  batch == "B7"  (batch is missing)
+
+      wave none (0%): not taken, as an exclusion is unknown
+        true     battery >= 40  (battery is 50)
+
+      wave full (100%): not taken, as the condition is false
+        false    battery >= 90  (battery is 50)
+
+      wave rest (100%): not taken, as an exclusion is unknown
+        true     battery >= 40  (battery is 50)
+      """)
+  })
+}
+
+test "--only-adds refuses an unchanged file if a device was excluded on the old export"
+    with scenarios {
+  with_tool(() => {
+    write_plan("plan", by_battery)
+    write_file("mon", with_gaps)
+    write_file("tue", with_gaps.replace("B7", "B1"))
+    expect run_command("diff plan plan tue --old-inventory mon --counts --only-adds")
+      == not_only_adds("1 device", "b")
+  })
+}
+
 test "an invisible character beside a cell's value doesn't defeat an exclusion" with scenarios {
   with_tool(() => {
     write_file(
@@ -885,6 +991,34 @@ test "an invisible character that's pasted into an exclusion is named" with scen
     expect outcome.stderr.starts_with(
       "plan:3:25: error: no value starts or ends with the blank character U+200B\n"
     )
+  })
+}
+
+test "an invisible character that's pasted into a placeholder is named" with scenarios {
+  with_tool(() => {
+    declaration = "attribute battery: number missing as [\"N/A\u{2060}\"]"
+    write_plan("plan", "release \"fw-3\"\n{declaration}\nwave all: 100% where true")
+    outcome = run_command("check plan")
+    expect outcome.exit_code == 1 and outcome.stdout == ""
+    expect outcome.stderr.starts_with(
+      "plan:2:39: error: a placeholder can't start or end with the blank character U+2060\n"
+    )
+  })
+}
+
+test "only one byte-order mark is skipped, in either kind of file" with scenarios {
+  with_tool(() => {
+    write_plan("plan", `release "r" wave a: 100% where true`)
+    expect run_command("run plan -", input: "\u{feff}\"id\"\nb\n") == printed("wave,id\na,b")
+    expect run_command("run plan -", input: "\u{feff}")
+      == refused(1, "-:1: error: there's no column for `id`")
+    expect run_command("run plan -", input: "\u{feff}\u{feff}") == refused(1, "-:1: {cut_off}")
+    expect run_command("run plan -", input: "\u{feff}\u{feff}\"id\"\nb\n")
+      == refused(1, "-:1: error: an unquoted cell contains a quote")
+
+    write_plan("plan", "\u{feff}\u{feff}release \"r\" wave a: 100% where true")
+    expect run_command("check plan").stderr
+      .starts_with("plan:1:1: error: this character isn't part of the language\n")
   })
 }
 
