@@ -1,6 +1,6 @@
 // Compares what two rollouts select, to show what an edit does. Devices are matched by id, and
 // waves by name.
-import ./rollouts { Device, Rollout }
+import ./rollouts { Candidate, Device, Outcome, Rollout }
 
 part edits
 
@@ -9,16 +9,20 @@ part edits
 pub type Side {
   pub readonly rollout: Rollout,
   pub readonly devices: List<Device>,
-  takers: List<Size?>,  // Each device's wave.
+  takers: List<Size?>,       // Each device's wave.
+  are_excluded: List<Bool>,  // Whether each device meets an exclusion.
   wave_by_name: Map<Text, Size>,
 }
   claim rollouts.applies_to_all(@rollout, @devices)
-  claim @takers.size == @devices.size
+  claim @takers.size == @devices.size and @are_excluded.size == @devices.size
   claim every taker in @takers {
     if taker is some(wave) { wave < @rollout.waves.size }
   }
   claim every at, device in @devices {
     @rollout.wave_for(device) returns _ and @takers[at] == @rollout.wave_for(device)
+  }
+  claim every at, device in @devices {
+    @are_excluded[at] == (rollouts.meets_exclusion(@rollout, device) == :yes)
   }
   claim every name, at in @wave_by_name {
     at < @rollout.waves.size and @rollout.waves[at].name == name
@@ -29,10 +33,18 @@ pub fn Side.new(take rollout: Rollout, take devices: List<Device>) -> Side {
   proved require rollouts.applies_to_all(rollout, devices)
   claim identical(result.rollout, rollout) and identical(result.devices, devices)
 
-  takers = devices.map(device => rollout.wave_for(device))
+  var takers = List<Size?>(), are_excluded = List<Bool>()
+  takers.reserve(devices.size)
+  are_excluded.reserve(devices.size)
+  for device in devices {
+    candidate = Candidate(rollout, device)
+    takers.push(candidate.taker())
+    are_excluded.push(candidate.excluded == :yes)
+  }
+
   var wave_by_name = Map<Text, Size>()
   for at, wave in rollout.waves { wave_by_name[wave.name] = at }
-  Side { rollout, devices, takers, wave_by_name }
+  Side { rollout, devices, takers, are_excluded, wave_by_name }
 }
 
 fn Side.positions_by_id(self) -> Map<Str, Size> {
@@ -64,27 +76,13 @@ pub fn Side.wave_sizes(self) -> Map<Text, Int> {
   sizes
 }
 
-// Why a side doesn't put a device in a wave. The last five are columns of the summary.
-pub table Reason | text: Str {
-  no_such_device | "no such device"
-  no_such_wave   | "no such wave"
-  taken_earlier  | "taken earlier"
-  beyond_share   | "beyond share"
-  unknown        | "unknown"
-  unmatched      | "unmatched"
-  excluded       | "excluded"
-}
+// Why a side doesn't put a device in a wave.
+pub type Reason = no_such_device | no_such_wave | outcome(Outcome)
 
 fn Side.why_not(self, device: Size?, wave_name: Str) -> Reason {
   at = device else return :no_such_device
   wave = @wave_by_name.get(wave_name) else return :no_such_wave
-  match @rollout.standing(@devices[at], wave) {
-    :within_share => :taken_earlier
-    :beyond_share => :beyond_share
-    :maybe_excluded | :unknown => :unknown
-    :unmatched => :unmatched
-    :excluded => :excluded
-  }
+  :outcome(Candidate(@rollout, @devices[at]).outcome(wave, @takers[at]))
 }
 
 // A device whose wave differs. `why` is about its `from` wave, or its `to` wave if it was added.
@@ -93,7 +91,7 @@ pub data Change {
   from: Str?,
   to: Str?,
   why: Reason,
-  was_excluded: Bool,  // It's added, though it met an old exclusion on the old inventory.
+  was_excluded: Bool,  // It met an old exclusion on the old inventory.
 }
 
 pub type Kind = added | moved | dropped
@@ -106,7 +104,7 @@ pub fn Change.kind(self) -> Kind {
 pub fn Change.is_setback(self) -> Bool {
   match @kind() {
     :added => @was_excluded
-    :moved => @why != :taken_earlier
+    :moved => @why != :outcome(:taken_earlier)
     :dropped => true
   }
 }
@@ -124,12 +122,7 @@ fn change_of(id: Str, before: Side, old_at: Size?, after: Side, new_at: Size?) -
     before.why_not(old_at, try to)
   }
 
-  // A device's reason already says whether it was excluded, unless its wave is new.
-  was_excluded = from is none and match why {
-    :no_such_wave => old_at is some(at) and before.rollout.excludes(before.devices[at])
-    else => why == :excluded
-  }
-
+  was_excluded = old_at is some(at) and before.are_excluded[at]
   Change { id, from, to, why, was_excluded }
 }
 

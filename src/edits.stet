@@ -30,7 +30,10 @@ spec fn Side.has_reason(self, id: Str, name: Str, why: Reason) -> Bool {
   if @rollout.waves.all(wave => wave.name != name) { return why == :no_such_wave }
 
   any index, wave in @rollout.waves {
-    wave.name == name and stands_for(why, rollouts.standing_of(@rollout, @devices[at], index))
+    wave.name == name
+      and why is :outcome(outcome)
+      and outcome is not :taken
+      and outcome == rollouts.outcome_of(@rollout, @devices[at], index, @takers[at])
   }
 }
 
@@ -50,17 +53,6 @@ spec fn is_true(change: Change, before: Side, after: Side) -> Bool {
 // Says that the device has a row, unless its wave is the same on both sides.
 spec fn is_covered(id: Str, changes: [Change], before: Side, after: Side) -> Bool {
   before.listed_in(id) == after.listed_in(id) or any change in changes { change.id == id }
-}
-
-spec fn stands_for(why: Reason, standing: rollouts.Standing) -> Bool {
-  match why {
-    :no_such_device | :no_such_wave => false
-    :taken_earlier => standing is :within_share
-    :beyond_share => standing is :beyond_share
-    :unknown => standing is :unknown | :maybe_excluded
-    :unmatched => standing is :unmatched
-    :excluded => standing is :excluded
-  }
 }
 
 // Says that `after` is `before` with any of its percentages raised, on the same inventory.

@@ -2,7 +2,7 @@
 import printf
 import unicode
 import ./conditions { Condition, Readings, Test, Truth }
-import ./rollouts { Device, Rollout }
+import ./rollouts { Candidate, Device, Rollout }
 
 // A test against a list of thousands of ids would bury the rest of the explanation.
 const max_wording_columns = 80
@@ -10,14 +10,14 @@ const max_wording_columns = 80
 pub fn explain(rollout: Rollout, device: Device) -> Text {
   proved require rollouts.applies_to(rollout, device)
 
-  named = rollouts.evaluate_definitions(rollout.definitions, device.readings)
-  place = rollouts.bucket(rollout.release, device.id)
-  taker = rollout.wave_for(device)
-  var page = Page { rollout, readings: device.readings, named }
+  candidate = Candidate(rollout, device)
+  place = candidate.place
+  taker = rollout.wave_for(device).map(at => rollout.waves[at].name)
+  var page = Page { rollout, readings: device.readings, named: candidate.named }
 
   page.add_line(
-    if taker is some(at) {
-      "{device.id} is in wave {rollout.waves[at].name}."
+    if taker is some(name) {
+      "{device.id} is in wave {name}."
     } else {
       "{device.id} is not in any wave."
     }
@@ -26,7 +26,7 @@ pub fn explain(rollout: Rollout, device: Device) -> Text {
 
   for at, definition in rollout.definitions {
     proof rollouts.stays_typed(
-      definition.condition, rollout.attributes, at, rollout.attributes, named.size,
+      definition.condition, rollout.attributes, at, rollout.attributes, candidate.named.size,
     )
     page.add_section("let {definition.name}", definition.condition)
   }
@@ -38,10 +38,10 @@ pub fn explain(rollout: Rollout, device: Device) -> Text {
     share = wave.share.text().without_trailing_zeros()
     verdict = match outcome {
       :taken => "taken, as the condition is true and bucket {place} is below {share}"
-      :taken_earlier(by) => "not taken, as wave {rollout.waves[by].name} took it first"
+      :taken_earlier => "not taken, as wave {taker else panic("a wave took it")} took it first"
       :beyond_share => "not taken, as bucket {place} is not below {share}"
-      :maybe_excluded => "not taken, as an exclusion is unknown"
-      :unknown => "not taken, as the condition is unknown"
+      :unknown(:condition) => "not taken, as the condition is unknown"
+      :unknown(:exclusion) => "not taken, as an exclusion is unknown"
       :unmatched => "not taken, as the condition is false"
       :excluded => "not taken, as the device is excluded"
     }

@@ -1,7 +1,7 @@
 // Reports on a whole inventory.
 import csv
 import unicode
-import ./changes { Change, Side }
+import ./changes { Change, Reason, Side }
 import ./rollouts { Device, Rollout }
 
 // Lists each selected device beside its wave, as CSV.
@@ -52,12 +52,10 @@ spec fn Tally.total(self) -> Int {
 // The unmatched devices are whatever is left of the total.
 spec fn Tally.has_reasons(self, rollout: Rollout, devices: [Device], wave: Size) -> Bool {
   @taken_earlier
-      == devices.count(device => rollout.outcomes(device).get(wave) is some(:taken_earlier(_)))
+      == devices.count(device => rollout.outcomes(device).get(wave) is some(:taken_earlier))
     and @beyond_share
       == devices.count(device => rollout.outcomes(device).get(wave) is some(:beyond_share))
-    and @unknown == devices.count(
-      device => rollout.outcomes(device).get(wave) is some(:unknown | :maybe_excluded)
-    )
+    and @unknown == devices.count(device => rollout.outcomes(device).get(wave) is some(:unknown(_)))
     and @excluded == devices.count(device => rollout.outcomes(device).get(wave) is some(:excluded))
 }
 
@@ -90,12 +88,11 @@ fn tally(rollout: Rollout, devices: [Device]) -> List<Tally> {
         counts.total() == before[wave].total() + Int(wave < at)
           and counts.taken == before[wave].taken + Int(wave < at and outcomes[wave] is :taken)
           and counts.taken_earlier
-            == before[wave].taken_earlier + Int(wave < at and outcomes[wave] is :taken_earlier(_))
+            == before[wave].taken_earlier + Int(wave < at and outcomes[wave] is :taken_earlier)
           and counts.beyond_share
             == before[wave].beyond_share + Int(wave < at and outcomes[wave] is :beyond_share)
           and counts.unknown
-            == before[wave].unknown
-              + Int(wave < at and outcomes[wave] is :unknown | :maybe_excluded)
+            == before[wave].unknown + Int(wave < at and outcomes[wave] is :unknown(_))
           and counts.excluded
             == before[wave].excluded + Int(wave < at and outcomes[wave] is :excluded)
       }
@@ -103,9 +100,9 @@ fn tally(rollout: Rollout, devices: [Device]) -> List<Tally> {
       edit counts = tallies[at]
       match outcome {
         :taken => counts.taken += 1
-        :taken_earlier(_) => counts.taken_earlier += 1
+        :taken_earlier => counts.taken_earlier += 1
         :beyond_share => counts.beyond_share += 1
-        :maybe_excluded | :unknown => counts.unknown += 1
+        :unknown(_) => counts.unknown += 1
         :unmatched => counts.unmatched += 1
         :excluded => counts.excluded += 1
       }
@@ -138,6 +135,18 @@ pub fn summary(rollout: Rollout, devices: [Device]) -> Text {
   "{grid}\nSelected {tallies.sum(counts => counts.taken)} of {devices.size}.\n"
 }
 
+// An outcome is called what its column is in the summary.
+table wording(why: Reason) -> Str {
+  :no_such_device          => "no such device"
+  :no_such_wave            => "no such wave"
+  :outcome(:taken)         => "taken"
+  :outcome(:taken_earlier) => "taken earlier"
+  :outcome(:beyond_share)  => "beyond share"
+  :outcome(:unknown(_))    => "unknown"
+  :outcome(:unmatched)     => "unmatched"
+  :outcome(:excluded)      => "excluded"
+}
+
 // Lists each device whose wave differs, as CSV.
 pub fn change_list(changed: [Change]) -> Text {
   var out = csv.Writer.for_programs(',', line_ending: :lf)
@@ -148,7 +157,7 @@ pub fn change_list(changed: [Change]) -> Text {
       change.kind().name,
       change.from else "",
       change.to else "",
-      change.why.text,
+      wording(change.why),
     ])
   }
 

@@ -150,7 +150,7 @@ test "adding exclusions only ever drops devices, and drops all that meet one" (n
   was = Edition { ..now, plan: Plan { ..now.plan, exclusions: none } }
   (before, after) = (side(was, 1), side(now, 2))
   for change in changes.between(before, after) {
-    expect change.kind() == :dropped and change.why is :excluded | :unknown
+    expect change.kind() == :dropped and change.why is :outcome(:excluded | :unknown(_))
   }
 
   listed = waves_by_id(selection(after.rollout, after.devices))

@@ -37,7 +37,7 @@ pub fn bucket(release: Str, id: Str) -> Bucket {
 }
 
 // Evaluates each definition once, however many conditions refer to it.
-pub fn evaluate_definitions(definitions: [Definition], readings: Readings) -> List<Truth> {
+fn evaluate_definitions(definitions: [Definition], readings: Readings) -> List<Truth> {
   proved require every at, definition in definitions {
     can_evaluate(definition.condition, readings, at)
   }
@@ -50,44 +50,58 @@ pub fn evaluate_definitions(definitions: [Definition], readings: Readings) -> Li
   named
 }
 
-pub fn Rollout.excludes(self, device: Device) -> Bool {
-  proved require applies_to(self, device)
-  claim result == (meets_exclusion(self, device) == :yes)
+// What a wave does with a device, and why. Each case is a column of the summary.
+pub type Outcome = taken | taken_earlier | beyond_share | unknown(Doubt) | unmatched | excluded
 
-  named = evaluate_definitions(@definitions, device.readings)
-  conditions.evaluate_any(@exclusions, device.readings, named) == :yes
+// What's unknown is the wave's own condition or, if that's true, an exclusion. Either way, taking
+// the device would rely on what it didn't report.
+pub type Doubt = condition | exclusion
+
+// A device with all that the waves need to know of it, which is worked out once for all of them.
+pub type Candidate {
+  rollout: read Rollout,
+  device: read Device,
+  pub readonly named: List<Truth>,  // Its result for each definition.
+  pub readonly excluded: Truth,
+  pub readonly place: Bucket,
+}
+  claim applies_to(@rollout, @device)
+  claim @named == named_meanings(@rollout.definitions, @device.readings)
+  claim @excluded == meets_exclusion(@rollout, @device)
+  claim bucket(@rollout.release, @device.id) returns _
+    and @place == bucket(@rollout.release, @device.id)
+
+pub fn Candidate.new(rollout: Rollout, device: Device) -> Candidate {
+  proved require applies_to(rollout, device)
+
+  named = evaluate_definitions(rollout.definitions, device.readings)
+  excluded = conditions.evaluate_any(rollout.exclusions, device.readings, named)
+  Candidate { rollout, device, named, excluded, place: bucket(rollout.release, device.id) }
 }
 
-// How a device stands with one wave, leaving aside the other waves. It's `maybe_excluded` if it
-// matches but an exclusion is unknown, since taking it would rely on what it didn't report.
-pub type Standing = excluded | unmatched | unknown | maybe_excluded | beyond_share | within_share
+// Returns what the wave would do with the device if there were no other waves.
+fn Candidate.outcome_alone(self, wave: Wave) -> Outcome {
+  proved require can_evaluate(wave.condition, @device.readings, @named.size)
 
-fn Wave.standing(
-  self,
-  readings: Readings,
-  named: [Truth],
-  excluded: Truth,
-  place: Bucket,
-) -> Standing {
-  proved require can_evaluate(@condition, readings, named.size)
-
-  if excluded == :yes { return :excluded }
-  match @condition.evaluate(readings, named) {
+  if @excluded == :yes { return :excluded }
+  match wave.condition.evaluate(@device.readings, @named) {
     :no => :unmatched
-    :unknown => :unknown
-    :yes if excluded == :unknown => :maybe_excluded
-    :yes => if place < @share { :within_share } else { :beyond_share }
+    :unknown => :unknown(:condition)
+    :yes if @excluded == :unknown => :unknown(:exclusion)
+    :yes => if @place < wave.share { :taken } else { :beyond_share }
   }
 }
 
-// Looks at just one wave, so it's much cheaper than `outcomes`.
-pub fn Rollout.standing(self, device: Device, wave: Size) -> Standing {
-  proved require applies_to(self, device)
-  claim wave < @waves.size and result == standing_of(self, device, wave)
+pub fn Candidate.taker(self) -> Size? {
+  @rollout.waves.find_where(wave => @outcome_alone(wave) is :taken)
+}
 
-  named = evaluate_definitions(@definitions, device.readings)
-  excluded = conditions.evaluate_any(@exclusions, device.readings, named)
-  @waves[wave].standing(device.readings, named, excluded, bucket(@release, device.id))
+// The caller passes the device's `taker`, so that this only has to look at one wave.
+pub fn Candidate.outcome(self, wave: Size, taker: Size?) -> Outcome {
+  claim wave < @rollout.waves.size and result == outcome_of(@rollout, @device, wave, taker)
+
+  alone = @outcome_alone(@rollout.waves[wave])
+  if alone is :taken and taker != wave { :taken_earlier } else { alone }
 }
 
 // Returns the position of the wave that takes the device, which is the first that reaches it.
@@ -119,27 +133,17 @@ pub fn Rollout.wave_for(self, device: Device) -> Size? {
   // No wave takes a device that's beyond its share.
   claim if result is some(taker) { bucket(@release, device.id) < @waves[taker].share }
 
-  named = evaluate_definitions(@definitions, device.readings)
-  excluded = conditions.evaluate_any(@exclusions, device.readings, named)
-  place = bucket(@release, device.id)
-  @waves.find_where(wave => wave.standing(device.readings, named, excluded, place) == :within_share)
+  Candidate(self, device).taker()
 }
-
-// What a wave does with a device, and why.
-pub type Outcome =
-  | taken
-  | taken_earlier(by: Size)
-  | beyond_share
-  | maybe_excluded
-  | unknown
-  | unmatched
-  | excluded
 
 // Returns the device's outcome in each wave, for the summary and the explanation.
 pub fn Rollout.outcomes(self, device: Device) -> List<Outcome> {
   proved require applies_to(self, device)
   spec truths = named_meanings(@definitions, device.readings)
   claim result.size == @waves.size
+
+  // `diff` gives its reasons in these terms too.
+  claim every at, outcome in result { outcome == outcome_of(self, device, at, @wave_for(device)) }
 
   // A device is said to be taken just where it's listed.
   claim every at, outcome in result { (outcome is :taken) == (@wave_for(device) == at) }
@@ -155,33 +159,18 @@ pub fn Rollout.outcomes(self, device: Device) -> List<Outcome> {
     is_within = bucket(@release, device.id) < @waves[at].share
     match outcome {
       :taken => truth == :yes and is_within
-      :taken_earlier(by) => truth == :yes and is_within and by < at and @wave_for(device) == by
+      :taken_earlier => truth == :yes and is_within and @wave_for(device) is some(by) and by < at
       :beyond_share => truth == :yes and not is_within and meets_exclusion(self, device) == :no
-      :maybe_excluded => truth == :yes and meets_exclusion(self, device) == :unknown
-      :unknown => truth == :unknown
+      :unknown(:condition) => truth == :unknown
+      :unknown(:exclusion) => truth == :yes and meets_exclusion(self, device) == :unknown
       :unmatched => truth == :no
       :excluded => meets_exclusion(self, device) == :yes
     }
   }
 
-  named = evaluate_definitions(@definitions, device.readings)
-  excluded = conditions.evaluate_any(@exclusions, device.readings, named)
-  place = bucket(@release, device.id)
-  taker = @wave_for(device)
-  List.filled_by(@waves.size, at => {
-    match @waves[at].standing(device.readings, named, excluded, place) {
-      :within_share => if taker is some(first) and first != at {
-        :taken_earlier(first)
-      } else {
-        :taken
-      }
-      :beyond_share => :beyond_share
-      :maybe_excluded => :maybe_excluded
-      :unknown => :unknown
-      :unmatched => :unmatched
-      :excluded => :excluded
-    }
-  })
+  candidate = Candidate(self, device)
+  taker = candidate.taker()
+  List.filled_by(@waves.size, wave => candidate.outcome(wave, taker))
 }
 
 // Returns the ids that each wave takes. They're sorted, so the inventory's order doesn't show.

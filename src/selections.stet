@@ -18,37 +18,23 @@ pub spec fn meets_exclusion(rollout: Rollout, device: Device) -> Truth {
   :unknown
 }
 
-pub spec fn standing_of(rollout: Rollout, device: Device, wave: Size) -> Standing {
+// `taker` is the wave that lists the device.
+pub spec fn outcome_of(rollout: Rollout, device: Device, wave: Size, taker: Size?) -> Outcome {
   truths = named_meanings(rollout.definitions, device.readings)
   is_within = bucket(rollout.release, device.id) < rollout.waves[wave].share
   if meets_exclusion(rollout, device) == :yes { return :excluded }
   match meaning(rollout.waves[wave].condition, device.readings, truths) {
     :no => :unmatched
-    :unknown => :unknown
-    :yes if meets_exclusion(rollout, device) == :unknown => :maybe_excluded
-    :yes => if is_within { :within_share } else { :beyond_share }
+    :unknown => :unknown(:condition)
+    :yes if meets_exclusion(rollout, device) == :unknown => :unknown(:exclusion)
+    :yes if not is_within => :beyond_share
+    :yes => if taker == wave { :taken } else { :taken_earlier }
   }
 }
 
 pub spec fn have_distinct_ids(devices: [Device]) -> Bool {
   every later in 0..devices.size {
     every earlier in 0..later { devices[earlier].id != devices[later].id }
-  }
-}
-
-// A wave that doesn't take a device has the reason that the device's standing gives.
-pub proof fn standing_is_the_reason(rollout: Rollout, device: Device, wave: Size) {
-  require applies_to(rollout, device) and wave < rollout.waves.size
-  require rollout.wave_for(device) returns _ and rollout.wave_for(device) != wave
-
-  claim match rollout.outcomes(device)[wave] {
-    :taken => false
-    :taken_earlier(_) => standing_of(rollout, device, wave) == :within_share
-    :beyond_share => standing_of(rollout, device, wave) == :beyond_share
-    :maybe_excluded => standing_of(rollout, device, wave) == :maybe_excluded
-    :unknown => standing_of(rollout, device, wave) == :unknown
-    :unmatched => standing_of(rollout, device, wave) == :unmatched
-    :excluded => standing_of(rollout, device, wave) == :excluded
   }
 }
 
