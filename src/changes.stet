@@ -100,8 +100,9 @@ pub fn Change.kind(self) -> Kind {
   if @from is none { :added } else if @to is none { :dropped } else { :moved }
 }
 
-// Says whether the device loses its place or its exclusion, which is what `--only-adds` forbids.
-pub fn Change.is_setback(self) -> Bool {
+// `--only-adds` allows adding a device that wasn't excluded, and a move because an earlier wave
+// now takes the device. It allows nothing else.
+pub fn Change.breaks_only_adds(self) -> Bool {
   match @kind() {
     :added => @was_excluded
     :moved => @why != :outcome(:taken_earlier)

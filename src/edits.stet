@@ -68,26 +68,26 @@ spec fn only_raises(before: Side, after: Side) -> Bool {
 }
 
 // The checker gives each wave its own name.
-pub proof fn raising_is_no_setback(before: Side, after: Side) {
+pub proof fn raising_passes_only_adds(before: Side, after: Side) {
   require only_raises(before, after) and before.rollout.waves.all_distinct(wave => wave.name)
-  claim every change in between(before, after) { not change.is_setback() }
+  claim every change in between(before, after) { not change.breaks_only_adds() }
 }
 
 // An edit that passes `--only-adds` leaves no device without its update.
 pub proof fn nobody_is_lost(before: Side, after: Side, id: Text) {
-  require every change in between(before, after) { not change.is_setback() }
+  require every change in between(before, after) { not change.breaks_only_adds() }
   claim if before.taker(id) is not none { after.taker(id) is not none }
 }
 
 // An edit that passes `--only-adds` selects no device that was excluded.
 pub proof fn excluded_stay_out(before: Side, after: Side, id: Text) {
-  require every change in between(before, after) { not change.is_setback() }
+  require every change in between(before, after) { not change.breaks_only_adds() }
   claim if before.excludes(id) { after.taker(id) is none }
 }
 
 // Any other device may be added.
 pub proof fn others_may_be_added(before: Side, after: Side) {
   claim every change in between(before, after) {
-    if change.from is none and not before.excludes(change.id) { not change.is_setback() }
+    if change.from is none and not before.excludes(change.id) { not change.breaks_only_adds() }
   }
 }

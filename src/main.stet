@@ -90,54 +90,86 @@ fn find_wave(rollout: Rollout, name: Str, place: Str = "") -> Size {
     else fail Failure.cannot_run("there's no wave called {values.quoted(name)}{place}")
 }
 
-fn refuse_setbacks(changed: [Change]) {
-  first = changed.first_where(change => change.is_setback()) else return
-  count = changed.count(change => change.is_setback())
-  noun = if count == 1 { "device" } else { "devices" }
-  id = values.quoted(first.id)
-  fail Failure.not_only_adds(
-    "this edit drops, displaces or stops excluding {count} {noun}, starting with {id}"
-  )
-}
+// What `diff` prints. `last_sent` is one of the old waves, and `wave` is one of the new.
+type View = rows | counts | unsent(last_sent: Size) | unsent_ids(last_sent: Size, wave: Size)
 
+// The order of these steps decides which error is reported, if there are several.
 fn diff(
   old_file: cli.File,
   new_file: cli.File,
   fleet: cli.FileOrDash,
   options: DiffOptions,
 ) -> Text {
-  if options.old_inventory is some(earlier) and earlier.text() == "-" and fleet.text() == "-" {
-    fail Failure.cannot_run("only one of the inventories can be -")
-  }
-
+  refuse_two_dashes(options.old_inventory, fleet)
   old_rollout = load_rollout(old_file)
   new_rollout = load_rollout(new_file)
+  view = choose_view(options, old_file, old_rollout, new_file, new_rollout)
+  (before, after) = load_sides(old_rollout, options.old_inventory, new_rollout, fleet)
+  compare(before, after, view, options.only_adds)
+}
+
+fn refuse_two_dashes(old_fleet: cli.FileOrDash?, fleet: cli.FileOrDash) {
+  if old_fleet is some(earlier) and earlier.text() == "-" and fleet.text() == "-" {
+    fail Failure.cannot_run("only one of the inventories can be -")
+  }
+}
+
+fn choose_view(
+  options: DiffOptions,
+  old_file: cli.File,
+  old_rollout: Rollout,
+  new_file: cli.File,
+  new_rollout: Rollout,
+) -> View {
   last_sent = options.sent.map(name => find_wave(old_rollout, name, " in {old_file.text()}"))
   only_wave = options.wave.map(name => find_wave(new_rollout, name, " in {new_file.text()}"))
+  match (last_sent, only_wave) {
+    (some(last), some(wave)) => :unsent_ids(last, wave)
+    (some(last), none) => :unsent(last)
+    (none, _) => if options.counts { :counts } else { :rows }
+  }
+}
 
-  (old_devices, new_devices) = if options.old_inventory is some(earlier) {
+fn load_sides(
+  take old_rollout: Rollout,
+  old_fleet: cli.FileOrDash?,
+  take new_rollout: Rollout,
+  fleet: cli.FileOrDash,
+) -> (Side, Side) {
+  proved require rollouts.is_well_typed(old_rollout) and rollouts.is_well_typed(new_rollout)
+
+  (old_devices, new_devices) = if old_fleet is some(earlier) {
     (load_devices(earlier, old_rollout), load_devices(fleet, new_rollout))
   } else {
     text = read_export(fleet)  // It may be a pipe, which can only be read once.
     (parse_devices(fleet, text, old_rollout), parse_devices(fleet, text, new_rollout))
   }
 
-  before = Side(old_rollout, old_devices)
-  after = Side(new_rollout, new_devices)
-  if last_sent is some(last) {
-    if options.only_adds { refuse_setbacks(changes.between(before, after)) }
-    unsent = changes.unsent(before, last, after)
-    wave = only_wave else return reports.wave_rows(after.rollout, unsent)
-    return reports.id_lines(unsent[wave])
-  }
+  (Side(old_rollout, old_devices), Side(new_rollout, new_devices))
+}
 
-  changed = changes.between(before, after)
-  if options.only_adds { refuse_setbacks(changed) }
-  if options.counts {
-    reports.change_counts(before, after, changed)
-  } else {
-    reports.change_list(changed)
+fn compare(before: Side, after: Side, view: View, only_adds: Bool) -> Text {
+  // Finding the changes takes time, and `--sent` by itself has no use for them.
+  needs_changes = only_adds or view is :rows | :counts
+  changed = if needs_changes { changes.between(before, after) } else { [] }
+  if only_adds { require_only_adds(changed) }
+
+  match view {
+    :rows => reports.change_list(changed)
+    :counts => reports.change_counts(before, after, changed)
+    :unsent(last) => reports.wave_rows(after.rollout, changes.unsent(before, last, after))
+    :unsent_ids(last, wave) => reports.id_lines(changes.unsent(before, last, after)[wave])
   }
+}
+
+fn require_only_adds(changed: [Change]) {
+  first = changed.first_where(change => change.breaks_only_adds()) else return
+  count = changed.count(change => change.breaks_only_adds())
+  noun = if count == 1 { "device" } else { "devices" }
+  id = values.quoted(first.id)
+  fail Failure.not_only_adds(
+    "this edit drops, displaces or stops excluding {count} {noun}, starting with {id}"
+  )
 }
 
 // Returns the whole output, so that a command that fails prints none of it.

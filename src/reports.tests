@@ -137,13 +137,13 @@ test "what's still to be sent is the new list, less what has gone out" (
 
 test "--only-adds objects to the devices that the model does" (was: Edition, now: Edition) {
   changed = changes.between(side(was, 1), side(now, 2))
-  expect changed.filter(change => change.is_setback()).map(change => Text(change.id))
+  expect changed.filter(change => change.breaks_only_adds()).map(change => Text(change.id))
     == model.objections(was, now)
 }
 
-test "raising any of the percentages sets no device back" (was: Edition, shares: [Share; 4]) {
+test "raising any of the percentages passes --only-adds" (was: Edition, shares: [Share; 4]) {
   (before, after) = (side(was, 1), side(was.raised_to(shares), 2))
-  expect not changes.between(before, after).any(change => change.is_setback())
+  expect not changes.between(before, after).any(change => change.breaks_only_adds())
 }
 
 test "adding exclusions only ever drops devices, and drops all that meet one" (now: Edition) {
