@@ -3,6 +3,7 @@ import ./conditions { Comparison, Condition, Operand, Test }
 import ./mistakes { Mistake, Span }
 import ./rollouts { Attribute, Definition, Percent, Rollout, Wave }
 import ./syntax { Declared, Expression, Statement }
+import ./text_files
 import ./tokens { Token }
 import ./values { Type, Value }
 import ./versions
@@ -28,9 +29,9 @@ pub fn compile(source: Str) -> Rollout {
   }
 
   // What's left of a file that was cut off may be valid, or have mistakes that the whole doesn't.
-  if not source.is_empty() and not source.ends_with("\n") {
+  if text_files.is_cut_off(source) {
     end = Span { start: source.size, end: source.size }
-    fail Rejected { mistakes: [Mistake(end, mistakes.cut_off)] }
+    fail Rejected { mistakes: [Mistake(end, text_files.cut_off)] }
   }
 
   program = syntax.parse(source) catch mistake { fail Rejected { mistakes: [mistake] } }

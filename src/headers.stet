@@ -1,6 +1,6 @@
 // Recognizes an inventory's header further down, where a second export was joined to the first.
 import csv
-import unicode
+import ./text_files
 import ./values
 
 pub type Header { sorted_names: List<Text>, needed_names: Set<Text> }
@@ -26,15 +26,10 @@ pub fn Header.is_repeated_at(self, text: Str, line: Size) -> Bool {
   var rest = text
   for _ in 1..line { rest = rest.cut('\n').1 else return false }
 
-  var reader = csv.reader(without_marks(rest), ',')
+  var reader = csv.reader(text_files.without_marks(rest), ',')
   (reader.next() catch _ { false }) and @is_repeated_by(reader.row)
 }
 
 fn trimmed_and_sorted(cells: [Text]) -> List<Text> {
   cells.map(cell => Text(values.trim_cell(cell))).sorted()
-}
-
-// An empty export may be just a mark, so there can be several.
-fn without_marks(text: Str) -> Str {
-  unicode.split_prefix_where(text, character => character == '\u{feff}').1
 }

@@ -3,22 +3,24 @@ import csv
 import printf
 import ./conditions { Readings }
 import ./headers { Header }
-import ./mistakes
+import ./messages
 import ./rollouts { Attribute, Device }
+import ./text_files
 import ./values
 
 pub data Unusable { flaws: List<Flaw> }
 
 pub type Flaw { line: Size, message: Text }
-  claim @message.size <= mistakes.max_message_bytes
+  claim @message.size <= messages.max_message_bytes
 
-fn Flaw.new(line: Size, message: Str) -> Flaw { Flaw { line, message: mistakes.shorten(message) } }
+fn Flaw.new(line: Size, message: Str) -> Flaw { Flaw { line, message: messages.shorten(message) } }
 
 pub fn Flaw.render(self, file: Str) -> Text {
   "{file}:{@line}: error: {printf.replace_control_chars(@message)}"
 }
 
 // Fails with Unusable if anything is wrong, since a skipped row would hide a broken export.
+// `text` is the whole file and not just its body, because the CSV reader skips a byte-order mark.
 pub fn read(text: Str, attributes: [Attribute]) -> List<Device> {
   claim if succeeds {
     rollouts.have_distinct_ids(result) and rollouts.all_fit(result, attributes)
@@ -35,20 +37,16 @@ pub fn read(text: Str, attributes: [Attribute]) -> List<Device> {
     loader.flaws.push(Flaw(e.line, "{e.kind.message()}"))
   }
 
-  if cut_line(text) is some(line) {
+  if text_files.is_cut_off(text_files.body(text)) {
     // The cut comes first, so that it's always shown, and stands for any other flaw in its line.
+    line = text.count("\n") + 1
     fail Unusable {
-      flaws: [Flaw(line, mistakes.cut_off)] + loader.flaws.filter(flaw => flaw.line < line),
+      flaws: [Flaw(line, text_files.cut_off)] + loader.flaws.filter(flaw => flaw.line < line),
     }
   }
 
   if not loader.flaws.is_empty() { fail Unusable { flaws: loader.flaws } }
   loader.devices
-}
-
-// Returns the number of the last line, if it has no line break. An empty file has no lines.
-fn cut_line(text: Str) -> Size? {
-  if text is "" | "\u{feff}" or text.ends_with("\n") { none } else { text.count("\n") + 1 }
 }
 
 type Loader {

@@ -39,7 +39,7 @@ test "a cell is missing just when there's nothing to see in it" (picks: List<u8>
 }
 
 // Leaves out the line numbers, which a line break in a cell would move.
-fn messages(text: Str) -> List<Text> {
+fn complaints(text: Str) -> List<Text> {
   flaws(text).map(flaw => Text((flaw.cut(' ').1 else flaw).cut_text(" on line ").0))
 }
 
@@ -50,7 +50,7 @@ test "blank characters around the cells hide no flaw, and add none" (seed: u16) 
     "id,region,battery,region\n",
     "id,,region,,battery,,,\na,,eu,,1,,,\n",
   ] {
-    expect messages(model.padded(export, seed)) == messages(export)
+    expect complaints(model.padded(export, seed)) == complaints(export)
   }
 }
 
@@ -83,7 +83,7 @@ test "a row that's cut short isn't taken for missing attributes" {
 
 test "a cut is reported first, and then the rows above it" {
   expect flaws("id,region,battery\n,eu,1\nb,eu,-")
-    == ["f:3: error: {mistakes.cut_off}", "f:2: error: this device has no id"]
+    == ["f:3: error: {text_files.cut_off}", "f:2: error: this device has no id"]
 }
 
 test "a cut just after a line break inside a cell is refused too" {

@@ -8,6 +8,7 @@ import ./explanations
 import ./inventory
 import ./reports
 import ./rollouts { Device, Rollout }
+import ./text_files
 import ./values
 
 // Chooses which devices get each wave of a firmware update.
@@ -55,13 +56,15 @@ fn rejection<T>(errors: [T], render: fn(T) -> Text) -> Failure {
 
 fn load_rollout(file: cli.File) -> Rollout {
   text = read_source(file.path()) catch e { fail Failure.cannot_run("{e}") }
-  source = text.trim_prefix("\u{feff}")  // Some editors begin a file with a byte-order mark.
+  source = text_files.body(text)
   checker.compile(source) catch rejected {
     fail rejection(rejected.mistakes, mistake => mistake.render(file.text(), source))
   }
 }
 
-fn read_source(path: Path) -> Text { decode(io.read(path)) else fail io.error(path, :not_utf8) }
+fn read_source(path: Path) -> Text {
+  text_files.decode(io.read(path)) else fail io.error(path, :not_utf8)
+}
 
 fn load_devices(file: cli.FileOrDash, rollout: Rollout) -> List<Device> {
   parse_devices(file, read_export(file), rollout)
@@ -69,19 +72,13 @@ fn load_devices(file: cli.FileOrDash, rollout: Rollout) -> List<Device> {
 
 fn read_export(file: cli.FileOrDash) -> Text {
   bytes = io.reader_or_stdin(file.path()).read_all() catch e { fail Failure.cannot_run("{e}") }
-  decode(bytes) else fail Failure.cannot_run("{file.text()} isn't UTF-8 text")
+  text_files.decode(bytes) else fail Failure.cannot_run("{file.text()} isn't UTF-8 text")
 }
 
 fn parse_devices(file: cli.FileOrDash, text: Str, rollout: Rollout) -> List<Device> {
   inventory.read(text, rollout.attributes) catch unusable {
     fail rejection(unusable.flaws, flaw => flaw.render(file.text()))
   }
-}
-
-// Accepts UTF-8 even if it stops inside a character, so that it's reported as any other cut is.
-fn decode(bytes: [u8]) -> Text? {
-  if bytes.utf8() is some(text) { return text }
-  if bytes.trim_partial_char().utf8() is none { none } else { bytes.utf8_lossy() }
 }
 
 // `place` ends the message, to say which file was searched if there are two.

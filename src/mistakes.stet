@@ -2,32 +2,16 @@
 import printf
 import scan
 import unicode
+import ./messages
 
 // Byte offsets in the rollout file.
 pub data Span { start: Size, end: Size }
 
-// A message may quote its input, and there can be one for every row or value in a file. Without a
-// limit, they could take far more memory than the file does.
-pub const max_message_bytes = 400
-
-// This is said of an inventory too.
-pub const cut_off =
-  "this line has no line break, so the file may be cut off. If it's whole, add a line break"
-
 pub type Mistake { pub readonly span: Span, pub readonly message: Text }
-  claim @message.size <= max_message_bytes
+  claim @message.size <= messages.max_message_bytes
 
 pub fn Mistake.new(span: Span, message: Str) -> Mistake {
-  Mistake { span, message: shorten(message) }
-}
-
-// Cuts out the middle, since a message starts with what was expected and ends with what was found.
-pub fn shorten(message: Str) -> Text {
-  claim result.size <= max_message_bytes
-
-  if message.size <= max_message_bytes { return message }
-  side = (max_message_bytes - "...".size) / 2
-  "{message.first_bytes(side)}...{message.last_bytes(side)}"
+  Mistake { span, message: messages.shorten(message) }
 }
 
 // How much of a long line, such as a list of ids, is shown on each side of a mistake's start.
@@ -78,9 +62,4 @@ test "a long line is cut to the part around the mistake" {
 test "a message that quotes the file can't carry a terminal code" {
   expect Mistake { span: Span { start: 0, end: 0 }, message: "\u{1b}[31m" }.render("a", "")
     .starts_with("a:1:1: error: \u{fffd}[31m\n")
-}
-
-test "a long message keeps its start and its end" {
-  expect shorten("é".repeat(200)) == "é".repeat(200)
-  expect shorten("a{"é".repeat(200)}z") == "a{"é".repeat(98)}...{"é".repeat(98)}z"
 }
