@@ -1,4 +1,5 @@
 // Resolves a rollout file's names and checks its types. A file with any mistake gives no Rollout.
+import ./blanks
 import ./conditions { Comparison, Condition, Operand, Test }
 import ./mistakes { Mistake, Span }
 import ./rollouts { Attribute, Definition, Percent, Rollout, Wave }
@@ -175,7 +176,7 @@ fn usable(kind: Type, declared: Declared) -> Type {
 
 fn read_choice(item: Token, earlier: Set<Text>) -> Text {
   :string(choice) = item.kind else fail mistake_at(item, "a choice is text in double quotes")
-  require_reportable(item, choice)
+  require_trimmed(item, choice, :value)
   if earlier.has(choice) { fail mistake_at(item, "{item.text} is listed twice") }
   choice
 }
@@ -195,12 +196,7 @@ fn Checker.placeholders(edit self, items: [Token], kind: Type) -> Set<Text> {
 
 fn read_placeholder(item: Token, kind: Type) -> Text {
   :string(text) = item.kind else fail mistake_at(item, "a placeholder is text in double quotes")
-  trimmed = values.trim_cell(text)
-  if trimmed.is_empty() { fail mistake_at(item, "a blank cell is already missing") }
-  if trimmed != text {
-    fail mistake_at(item, "a placeholder can't start or end with {values.describe_padding(text)}")
-  }
-
+  require_trimmed(item, text, :placeholder)
   if kind is :one_of(choices) and choices.has(text) {
     fail mistake_at(item, "{item.text} can't be both a choice and a placeholder")
   }
@@ -208,15 +204,18 @@ fn read_placeholder(item: Token, kind: Type) -> Text {
   text
 }
 
-// The inventory's cells are trimmed, and an empty one is missing, so some texts could never match.
-fn require_reportable(token: Token, text: Str) {
-  reported = values.trim_cell(text)
-  if reported.is_empty() {
-    fail mistake_at(token, "an empty cell is missing, so use `is missing`")
-  }
+// What a text that's matched with cells is for, which decides how its mistakes are worded.
+table Purpose | if_all_blank: Str                               | if_blank_at_end: Str {
+  value       | "an empty cell is missing, so use `is missing`" | "no value starts or ends"
+  placeholder | "a blank cell is already missing"               | "a placeholder can't start or end"
+}
 
-  if reported != text {
-    fail mistake_at(token, "no value starts or ends with {values.describe_padding(text)}")
+// The inventory's cells are trimmed, and an empty one is missing, so some texts could never match.
+fn require_trimmed(token: Token, text: Str, purpose: Purpose) {
+  trimmed = blanks.trim(text)
+  if trimmed.is_empty() { fail mistake_at(token, purpose.if_all_blank) }
+  if trimmed != text {
+    fail mistake_at(token, "{purpose.if_blank_at_end} with {blanks.describe_ends(text)}")
   }
 }
 
@@ -339,18 +338,9 @@ fn literal(token: Token, subject: Attribute) -> Value {
   if token.kind == :name { fail mistake_at(token, "a list holds values, and not names") }
 
   value = match (token.kind, subject.kind) {
-    (:string(text), :text | :one_of(_)) => {
-      require_reportable(token, text)
-      if subject.placeholders.has(text) {
-        fail mistake_at(
-          token,
-          "{token.text} is a placeholder of `{subject.name}`, so use `is missing`",
-        )
-      }
-
-      subject.kind.parse(text)
-    }
-    (:numeral, :number | :version) | (:keyword, :boolean) => subject.kind.parse(token.text)
+    (:string(text), :text | :one_of(_)) => text_literal(token, text, subject)
+    (:numeral, :version) => version_literal(token)
+    (:numeral, :number) | (:keyword, :boolean) => subject.kind.parse(token.text)
     (:string(_), _) => fail mistake_at(token, "{describe(subject)}, but {token.text} is text")
     (:numeral, :text | :one_of(_)) => {
       fail mistake_at(token, "{describe(subject)}, but {token.text} isn't in quotes")
@@ -358,18 +348,35 @@ fn literal(token: Token, subject: Attribute) -> Value {
     else => none
   }
 
-  if value is some(:version(_)) and versions.looks_like_range(token.text) {
+  value else fail mistake_at(token, "{describe(subject)}, but {token.text} isn't")
+}
+
+// Returns none if the text isn't one of the attribute's choices.
+fn text_literal(token: Token, text: Str, subject: Attribute) -> Value? {
+  require_trimmed(token, text, :value)
+  if subject.placeholders.has(text) {
+    fail mistake_at(token, "{token.text} is a placeholder of `{subject.name}`, so use `is missing`")
+  }
+
+  subject.kind.parse(text)
+}
+
+// Returns none if it isn't a version at all. An inventory may report the two kinds that this
+// refuses, but in a condition they wouldn't mean what they seem to.
+fn version_literal(token: Token) -> Value? {
+  version = try Type.version.parse(token.text)
+  if versions.looks_like_range(token.text) {
     fail mistake_at(
       token,
       "{token.text} would be one pre-release, so write a range with `>=` and `<=`",
     )
   }
 
-  if value is some(:version(_)) and token.text.has('+') {
+  if token.text.has('+') {
     fail mistake_at(token, "builds aren't compared, but a `text` attribute can match one")
   }
 
-  value else fail mistake_at(token, "{describe(subject)}, but {token.text} isn't")
+  version
 }
 
 fn Checker.attribute(self, token: Token) -> Size {

@@ -182,7 +182,7 @@ const places_for_text: List<Text> = [
 
 test "text with a blank character at an end is refused, and any but a space is named" {
   place = "{each(places_for_text)} wave last: 5% where true"
-  for blank in model.unseen.replace("\n", "").chars {
+  for blank in model.blank_characters.replace("\n", "").chars {
     expect refusals(place.replace("X", "\"B{blank}7\"")).is_empty()
 
     code = "U+{Int(blank).hex(4).upper_ascii()}"

@@ -1,7 +1,7 @@
 // Recognizes an inventory's header further down, where a second export was joined to the first.
 import csv
+import ./blanks
 import ./text_files
-import ./values
 
 pub type Header { sorted_names: List<Text>, needed_names: Set<Text> }
 
@@ -14,7 +14,7 @@ pub fn Header.new(names: [Text], needed_names: [Text]) -> Header {
 // If only `id` is needed, that isn't enough to tell a header from a device.
 pub fn Header.is_repeated_by(self, row: [Text]) -> Bool {
   // Every header names `id`, so few rows need sorting.
-  if not row.any(cell => values.trim_cell(cell) == "id") { return false }
+  if not row.any(cell => blanks.trim(cell) == "id") { return false }
 
   cells = trimmed_and_sorted(row)
   cells == @sorted_names or (@needed_names.size > 1 and Set.of(cells).has_all(@needed_names))
@@ -31,5 +31,5 @@ pub fn Header.is_repeated_at(self, text: Str, line: Size) -> Bool {
 }
 
 fn trimmed_and_sorted(cells: [Text]) -> List<Text> {
-  cells.map(cell => Text(values.trim_cell(cell))).sorted()
+  cells.map(cell => Text(blanks.trim(cell))).sorted()
 }

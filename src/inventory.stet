@@ -1,6 +1,7 @@
 // Reads a CSV inventory, which has a row for each device and a column for each attribute.
 import csv
 import printf
+import ./blanks
 import ./conditions { Readings }
 import ./headers { Header }
 import ./messages
@@ -103,7 +104,7 @@ fn Loader.read_rows(edit self, text: Str, attributes: [Attribute]) {
       continue
     }
 
-    cells = columns.map(column => values.trim_cell(reader.row[column]))
+    cells = columns.map(column => blanks.trim(reader.row[column]))
     @add_device(reader.line, cells, attributes) catch flaw { @flaws.push(flaw) }
   }
 }
@@ -112,7 +113,7 @@ fn Loader.read_rows(edit self, text: Str, attributes: [Attribute]) {
 fn index_columns(names: [Text], line: Size) -> Map<Text, Size> {
   var column_by_name = Map<Text, Size>()
   for column, cell in names {
-    name = values.trim_cell(cell)
+    name = blanks.trim(cell)
     if column_by_name.has(name) { fail csv.ParseError { line, kind: :duplicate_column } }
     if not name.is_empty() { column_by_name[name] = column }
   }

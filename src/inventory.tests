@@ -25,7 +25,7 @@ test "an empty or blank cell is missing" {
 }
 
 test "a cell is missing just when there's nothing to see in it" (picks: List<u8>) {
-  characters = model.unseen.char_list()
+  characters = model.blank_characters.char_list()
   blank = picks.map(pick => "{characters[Int(pick) % characters.size]}").join("")
   expect read("id,region,battery\na,\"{blank}\",\"{blank}\"\n", attributes)[0].readings
     == [:text("a"), none, none]
@@ -50,7 +50,7 @@ test "blank characters around the cells hide no flaw, and add none" (seed: u16) 
     "id,region,battery,region\n",
     "id,,region,,battery,,,\na,,eu,,1,,,\n",
   ] {
-    expect complaints(model.padded(export, seed)) == complaints(export)
+    expect complaints(model.with_blanks(export, seed)) == complaints(export)
   }
 }
 
@@ -116,7 +116,7 @@ table Word | text: Str {
   upper    | "AB"
   longer   | "ab0"
   seven    | "7"
-  padded   | "007"
+  zeros    | "007"
   null     | "null"
   not_sent | "N/A"
   comment  | "#a"

@@ -137,19 +137,19 @@ pub fn inventory_text(units: [Unit]) -> Text {
 }
 
 // Spaces, controls and characters that have no glyph.
-pub const unseen =
+pub const blank_characters =
   " \t\n\u{a0}\u{3000}\u{0}\u{1a}\u{7f}\u{9f}\u{ad}\u{200b}\u{200e}\u{2060}\u{3164}\u{feff}"
 
-fn blanks(edit rng: random.Rng) -> Text {
-  characters = unseen.char_list()
+fn some_blanks(edit rng: random.Rng) -> Text {
+  characters = blank_characters.char_list()
   List.filled_by(rng.below(4), _ => "{characters[rng.below(characters.size)]}").join("")
 }
 
 // Puts a mix of blank characters around every cell's value. No value may hold a comma or a quote.
-pub fn padded(export: Str, seed: u64) -> Text {
+pub fn with_blanks(export: Str, seed: u64) -> Text {
   var text = "", rng = random.new(seed)
   for line in export.replace(`"`, "").lines() {
-    cells = line.split(',').map(cell => "\"{blanks(edit rng)}{cell}{blanks(edit rng)}\"")
+    cells = line.split(',').map(cell => "\"{some_blanks(edit rng)}{cell}{some_blanks(edit rng)}\"")
     text.add("{cells.join(",")}\n")
   }
 

@@ -29,7 +29,7 @@ test "any part of the fleet, in any order, is picked as the model says" (plan: P
 test "blank characters around the cells never change who is picked" (plan: Plan, seed: u8) {
   units = model.fleet()
   rollout = checker.compile(plan.text())
-  devices = inventory.read(model.padded(model.inventory_text(units), seed), rollout.attributes)
+  devices = inventory.read(model.with_blanks(model.inventory_text(units), seed), rollout.attributes)
   expect rollout.select(devices) == plan.picks(units)
 }
 

@@ -1,5 +1,4 @@
 // The language's types and values. A rollout file and an inventory spell a value in the same way.
-import unicode
 import ./versions { Version }
 
 pub type Number = Decimal(6)
@@ -13,27 +12,6 @@ pub spec fn has_type(value: Value, kind: Type) -> Bool {
     :boolean(_) => kind is :boolean
     :version(_) => kind is :version
   }
-}
-
-// Returns what a cell reports. If there's nothing to see in it, that's empty, and so is missing.
-pub inline fn trim_cell(cell: Str) -> Str {
-  // This runs on every cell, even of ignored columns, and most have visible ASCII at both ends.
-  if cell.bytes.first() is some('!'..='~') and cell.bytes.last() is some('!'..='~') { return cell }
-  unicode.trim_where(cell, is_unseen)
-}
-
-// Names what `trim_cell` takes off this text. Only a space could be found without its code.
-pub fn describe_padding(text: Str) -> Text {
-  (leading, rest) = unicode.split_prefix_where(text, is_unseen)
-  padding = leading + unicode.split_suffix_where(rest, is_unseen).1
-  hidden = padding.char_list().first_where(blank => not blank.is_space()) else return "a space"
-  "the blank character U+{Int(hidden).hex(4).upper_ascii()}"
-}
-
-fn is_unseen(character: Char) -> Bool {
-  character.is_space()
-    or unicode.category(character) == :control
-    or unicode.is_default_ignorable(character)
 }
 
 // Returns none if `text` doesn't spell a value of this type.
