@@ -1,5 +1,6 @@
 import ./inventory
 import ./model { Plan }
+import ./samples
 
 const declarations = """
   release "r"
@@ -371,4 +372,13 @@ test "a mistake anywhere in a file is reported once, where it is" (
   column = source[..at].cut_last('\n').1?.size else panic("the release has the first line")
   expect compile(spoiled) fails Rejected { mistakes: [mistake] }
     and mistake.render("f", spoiled).starts_with("f:{line}:{column + offset + 1}: error: ")
+}
+
+test "a damaged rollout file is accepted or explained" (position: u16, new_byte: u8?) {
+  source = samples.damage(samples.example_rollout, position, new_byte) + each("", "\n")
+  _ = compile(source) catch rejected {
+    expect not rejected.mistakes.is_empty()
+    for mistake in rejected.mistakes { expect mistake.render("plan", source).ends_with("^") }
+    return
+  }
 }

@@ -1,5 +1,6 @@
 import ./checker
 import ./model
+import ./samples
 import ./values { Number }
 
 const attributes: List<Attribute> = [
@@ -223,4 +224,15 @@ test "a device that reports nothing is kept, however many attributes there are" 
     attributes + List.filled_by(each(0, 1, 20), n => Attribute { name: "c{n}", kind: :text })
   text = "{columns.map(column => column.name).join(",")}\na{",".repeat(columns.size - 1)}\n"
   expect read(text, columns) is [device] and device.readings[1..].all(reading => reading is none)
+}
+
+test "a damaged inventory is selected from or refused" (position: u16, new_byte: u8?) {
+  rollout = checker.compile(samples.example_rollout.utf8_lossy())
+  text = samples.damage(samples.example_fleet, position, new_byte)
+  devices = read(text, rollout.attributes) catch unusable {
+    expect not unusable.flaws.is_empty()
+    return
+  }
+
+  expect rollout.select(devices).sum(ids => ids.size) <= devices.size
 }

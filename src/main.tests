@@ -1,9 +1,7 @@
 // These tests run the real main on a simulated machine.
 import server/scenarios { CommandResult, run_command, start_command, write_file }
+import ./samples { example_fleet, example_rollout }
 import ./tokens
-
-const example_rollout: [u8] = embed "../examples/thermostat.rollout"
-const example_fleet: [u8] = embed "../examples/fleet.csv"
 
 fn with_tool(scene: fn()) {
   scenarios.run(main, autostart: false, () => {
@@ -13,13 +11,25 @@ fn with_tool(scene: fn()) {
   })
 }
 
-// Writes a rollout file, and ends its last line.
+// Writes a rollout file, and ends its last line. Only a test of a file's exact bytes does without.
 fn write_plan(name: Str, text: Str) { write_file(name, "{text}\n") }
 
 fn printed(text: Str) -> CommandResult { CommandResult { stdout: "{text}\n" } }
 
 fn refused(exit_code: u8, text: Str) -> CommandResult {
   CommandResult { exit_code, stderr: "{text}\n" }
+}
+
+// Expects a mistake in a file, so that nothing is printed and the error begins with `start`.
+fn expect_mistake(outcome: CommandResult, start: Str) {
+  expect outcome.exit_code == 1 and outcome.stdout == ""
+  expect outcome.stderr.starts_with(start)
+}
+
+// Expects a wrong command line, so that nothing is printed and the error contains `message`.
+fn expect_misuse(outcome: CommandResult, message: Str) {
+  expect outcome.exit_code == 2 and outcome.stdout == ""
+  expect outcome.stderr.contains(message)
 }
 
 test "check accepts the example" with scenarios {
@@ -291,9 +301,7 @@ test "every command refuses a type mistake before it reads the inventory" with s
   command = each("run bad x", "run bad x --wave a", "summary bad x", "explain bad x th-001")
   with_tool(() => {
     write_plan("bad", `release "r" wave a: 100% where id != 7`)
-    outcome = run_command(command)
-    expect outcome.exit_code == 1 and outcome.stdout == ""
-    expect outcome.stderr.starts_with("bad:1:38: error: ")
+    expect_mistake(run_command(command), "bad:1:38: error: ")
   })
 }
 
@@ -364,14 +372,13 @@ test "joined exports select nobody, even if an ignored column has another name" 
 
 test "a wave for one build doesn't pick a device on another" with scenarios {
   with_tool(() => {
-    write_file(
+    write_plan(
       "plan",
-      "release \"r\"\nattribute installed: version\nwave w: 100% where installed == 2.4.0+a\n",
+      "release \"r\"\nattribute installed: version\nwave w: 100% where installed == 2.4.0+a",
     )
-    outcome = run_command("run plan -", input: "id,installed\na,2.4.0+a\nb,2.4.0+b\n")
-    expect outcome.exit_code == 1 and outcome.stdout == ""
-    expect outcome.stderr.starts_with(
-      "plan:3:33: error: builds aren't compared, but a `text` attribute can match one\n"
+    expect_mistake(
+      run_command("run plan -", input: "id,installed\na,2.4.0+a\nb,2.4.0+b\n"),
+      "plan:3:33: error: builds aren't compared, but a `text` attribute can match one\n",
     )
   })
 }
@@ -396,16 +403,14 @@ test "an error names only the first few of a long list of choices" with scenario
       == refused(1, "-:2: error: {message}")
 
     write_plan("plan", "{plan} and\nsite == \"S1\"")
-    expect run_command("check plan").stderr.starts_with("plan:2:9: error: {message}\n")
+    expect_mistake(run_command("check plan"), "plan:2:9: error: {message}\n")
   })
 }
 
 test "nothing is selected if either file has a mistake" with scenarios {
   with_tool(() => {
-    write_file("bad", concat([example_rollout, "wave late: 1% where model > 1\n"]))
-    outcome = run_command("run bad fleet")
-    expect outcome.exit_code == 1 and outcome.stdout == ""
-    expect outcome.stderr.starts_with("bad:15:21: error: `model` is text")
+    write_plan("bad", example_rollout.utf8_lossy() + "wave late: 1% where model > 1")
+    expect_mistake(run_command("run bad fleet"), "bad:15:21: error: `model` is text")
 
     write_file("bad", concat([example_fleet, "th-013,T100,EU,50,2.0,true\n"]))
     expect run_command("run plan bad") == refused(
@@ -430,8 +435,7 @@ test "--wave can't be given twice" with scenarios {
   with_tool(() => {
     write_plan("plan", abroad_first)
     outcome = run_command("run plan - {options}", input: "id,region\na,us\nb,eu\n")
-    expect outcome.exit_code == 2 and outcome.stdout == ""
-    expect outcome.stderr.contains("--wave was given twice")
+    expect_misuse(outcome, "--wave was given twice")
   })
 }
 
@@ -702,22 +706,21 @@ test "diff refuses a wrong command line" with scenarios {
 
   with_tool(() => {
     write_renamed_wave()
-    outcome = run_command("diff old new {arguments}", input: monday)
-    expect outcome.exit_code == 2 and outcome.stdout == "" and outcome.stderr.contains(message)
+    expect_misuse(run_command("diff old new {arguments}", input: monday), message)
   })
 }
 
 test "check finds a type mistake in an exclusion, and only counts the waves" with scenarios {
   with_tool(() => {
     top = "release \"fw-3\"\nattribute battery: number\nwave all: 100% where true\n"
-    write_file("plan", "{top}exclude where battery == \"low\"\n")
+    write_plan("plan", "{top}exclude where battery == \"low\"")
     expect run_command("check plan") == refused(1, """
       plan:4:26: error: `battery` is a number, but "low" is text
         | exclude where battery == "low"
         |                          ^^^^^
       """)
 
-    write_file("plan", "{top}exclude where battery < 20\n")
+    write_plan("plan", "{top}exclude where battery < 20")
     expect run_command("check plan") == printed("plan: no mistakes in 1 wave")
   })
 }
@@ -949,7 +952,7 @@ test "--only-adds refuses an unchanged file if a device was excluded on the old 
 
 test "an invisible character beside a cell's value doesn't defeat an exclusion" with scenarios {
   with_tool(() => {
-    write_file(
+    write_plan(
       "plan",
       """
         release "fw-3"
@@ -958,7 +961,6 @@ test "an invisible character beside a cell's value doesn't defeat an exclusion" 
         exclude where batch in ["B7", "B9"]
         wave all: 100.00% where battery >= 40
         exclude where id == "h"
-
         """,
     )
     write_file(
@@ -972,7 +974,7 @@ test "an invisible character beside a cell's value doesn't defeat an exclusion" 
 }
 
 fn excluding(condition: Str) -> Text {
-  "release \"fw-3\"\nattribute batch: text\nexclude where {condition}\nwave all: 100% where true\n"
+  "release \"fw-3\"\nattribute batch: text\nexclude where {condition}\nwave all: 100% where true"
 }
 
 test "an invisible character doesn't make a second device of an excluded one" with scenarios {
@@ -986,10 +988,9 @@ test "an invisible character doesn't make a second device of an excluded one" wi
 test "an invisible character that's pasted into an exclusion is named" with scenarios {
   with_tool(() => {
     write_plan("plan", excluding("batch in [\"B7\u{200b}\"]"))
-    outcome = run_command("check plan")
-    expect outcome.exit_code == 1 and outcome.stdout == ""
-    expect outcome.stderr.starts_with(
-      "plan:3:25: error: no value starts or ends with the blank character U+200B\n"
+    expect_mistake(
+      run_command("check plan"),
+      "plan:3:25: error: no value starts or ends with the blank character U+200B\n",
     )
   })
 }
@@ -998,10 +999,9 @@ test "an invisible character that's pasted into a placeholder is named" with sce
   with_tool(() => {
     declaration = "attribute battery: number missing as [\"N/A\u{2060}\"]"
     write_plan("plan", "release \"fw-3\"\n{declaration}\nwave all: 100% where true")
-    outcome = run_command("check plan")
-    expect outcome.exit_code == 1 and outcome.stdout == ""
-    expect outcome.stderr.starts_with(
-      "plan:2:39: error: a placeholder can't start or end with the blank character U+2060\n"
+    expect_mistake(
+      run_command("check plan"),
+      "plan:2:39: error: a placeholder can't start or end with the blank character U+2060\n",
     )
   })
 }
@@ -1017,8 +1017,10 @@ test "only one byte-order mark is skipped, in either kind of file" with scenario
       == refused(1, "-:1: error: an unquoted cell contains a quote")
 
     write_plan("plan", "\u{feff}\u{feff}release \"r\" wave a: 100% where true")
-    expect run_command("check plan").stderr
-      .starts_with("plan:1:1: error: this character isn't part of the language\n")
+    expect_mistake(
+      run_command("check plan"),
+      "plan:1:1: error: this character isn't part of the language\n",
+    )
   })
 }
 
@@ -1028,9 +1030,10 @@ test "a rollout file that's cut off inside a number selects nobody" with scenari
       "plan",
       "release \"fw-3\"\nattribute battery: number\nwave all: 100% where battery >= 4",
     )
-    outcome = run_command("run plan -", input: "id,battery\na,5\nb,90\n")
-    expect outcome.stdout == "" and outcome.exit_code == 1
-    expect outcome.stderr.starts_with("plan:3:34: {cut_off}\n")
+    expect_mistake(
+      run_command("run plan -", input: "id,battery\na,5\nb,90\n"),
+      "plan:3:34: {cut_off}\n",
+    )
   })
 }
 
@@ -1053,10 +1056,8 @@ test "every command refuses a rollout file that's cut at any byte inside a line"
 
       write_file("cut", kept)
       outcome = run_command(command)
-      expect outcome.exit_code == 1 and outcome.stdout == ""
-      expect outcome.stderr.lines() is [error, _, _]
-        and error.starts_with("cut:{kept.count(byte => byte == '\n') + 1}:")
-        and error.ends_with(cut_off)
+      expect_mistake(outcome, "cut:{kept.count(byte => byte == '\n') + 1}:")
+      expect outcome.stderr.lines() is [error, _, _] and error.ends_with(cut_off)
     }
   })
 }
@@ -1064,9 +1065,7 @@ test "every command refuses a rollout file that's cut at any byte inside a line"
 test "a rollout file that's empty, or isn't UTF-8, isn't said to be cut off" with scenarios {
   with_tool(() => {
     write_file("plan", each("", "\u{feff}"))
-    outcome = run_command("check plan")
-    expect outcome.exit_code == 1
-    expect outcome.stderr.starts_with("plan:1:1: error: expected the release's name first")
+    expect_mistake(run_command("check plan"), "plan:1:1: error: expected the release's name first")
 
     write_file("plan", [0xff, 0xfe, '\n', 0])
     expect run_command("check plan") == refused(2, `rollout: "plan": it isn't UTF-8 text`)
@@ -1084,11 +1083,9 @@ test "an exclusion of a range of versions doesn't let them through" with scenari
         wave all: 100% where true
         """,
     )
-    outcome =
-      run_command(each("run plan -", "check plan"), input: "id,installed\na,2.1\nb,2.2\nc,2.4\n")
-    expect outcome.stdout == "" and outcome.exit_code == 1
-    expect outcome.stderr.starts_with(
-      "plan:3:29: error: 2.1-2.4 would be one pre-release, so write a range with `>=` and `<=`\n"
+    expect_mistake(
+      run_command(each("run plan -", "check plan"), input: "id,installed\na,2.1\nb,2.2\nc,2.4\n"),
+      "plan:3:29: error: 2.1-2.4 would be one pre-release, so write a range with `>=` and `<=`\n",
     )
   })
 }
@@ -1103,32 +1100,4 @@ test "the advice for a misspelled exclude names it" with scenarios {
         | ^^^^^^
       """)
   })
-}
-
-// Changes one byte, or cuts the text there.
-fn damage(original: [u8], position: u16, new_byte: u8?) -> Text {
-  var bytes = copy original
-  index = Int(position) % bytes.size
-  if new_byte is some(byte) { bytes[index] = byte } else { bytes.truncate(index) }
-  bytes.utf8_lossy()
-}
-
-test "a damaged rollout file is accepted or explained" (position: u16, new_byte: u8?) {
-  source = damage(example_rollout, position, new_byte) + each("", "\n")
-  _ = checker.compile(source) catch rejected {
-    expect not rejected.mistakes.is_empty()
-    for mistake in rejected.mistakes { expect mistake.render("plan", source).ends_with("^") }
-    return
-  }
-}
-
-test "a damaged inventory is selected from or refused" (position: u16, new_byte: u8?) {
-  rollout = checker.compile(example_rollout.utf8_lossy())
-  text = damage(example_fleet, position, new_byte)
-  devices = inventory.read(text, rollout.attributes) catch unusable {
-    expect not unusable.flaws.is_empty()
-    return
-  }
-
-  expect rollout.select(devices).sum(ids => ids.size) <= devices.size
 }
