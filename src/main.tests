@@ -1,9 +1,10 @@
-// These tests run the real main on a simulated machine.
+// These tests run the real main on a simulated machine, and so do those in end_to_end/, which has
+// a file for each subject. This one has the helpers that they share, and tests the command line.
 import server/scenarios { CommandResult, run_command, start_command, write_file }
 import ./samples { example_fleet, example_rollout }
-import ./tokens
 
-fn with_tool(scene: fn()) {
+// Begins with the example's files, as `plan` and `fleet`.
+pub fn with_tool(scene: fn()) {
   scenarios.run(main, autostart: false, () => {
     write_file("plan", example_rollout)
     write_file("fleet", example_fleet)
@@ -12,22 +13,39 @@ fn with_tool(scene: fn()) {
 }
 
 // Writes a rollout file, and ends its last line. Only a test of a file's exact bytes does without.
-fn write_plan(name: Str, text: Str) { write_file(name, "{text}\n") }
+pub fn write_plan(name: Str, text: Str) { write_file(name, "{text}\n") }
 
-fn printed(text: Str) -> CommandResult { CommandResult { stdout: "{text}\n" } }
+pub const abroad_first = """
+  release "r"
+  attribute region: text
+  wave early: 100% where region != "eu"
+  wave rest: 100% where true
+  """
 
-fn refused(exit_code: u8, text: Str) -> CommandResult {
+pub const cut_off =
+  "error: this line has no line break, so the file may be cut off. If it's whole, add a line break"
+
+pub fn printed(text: Str) -> CommandResult { CommandResult { stdout: "{text}\n" } }
+
+pub fn refused(exit_code: u8, text: Str) -> CommandResult {
   CommandResult { exit_code, stderr: "{text}\n" }
 }
 
+pub fn not_only_adds(count: Str, first: Str) -> CommandResult {
+  refused(
+    4,
+    "rollout: this edit drops, displaces or stops excluding {count}, starting with \"{first}\"",
+  )
+}
+
 // Expects a mistake in a file, so that nothing is printed and the error begins with `start`.
-fn expect_mistake(outcome: CommandResult, start: Str) {
+pub fn expect_mistake(outcome: CommandResult, start: Str) {
   expect outcome.exit_code == 1 and outcome.stdout == ""
   expect outcome.stderr.starts_with(start)
 }
 
 // Expects a wrong command line, so that nothing is printed and the error contains `message`.
-fn expect_misuse(outcome: CommandResult, message: Str) {
+pub fn expect_misuse(outcome: CommandResult, message: Str) {
   expect outcome.exit_code == 2 and outcome.stdout == ""
   expect outcome.stderr.contains(message)
 }
@@ -64,20 +82,6 @@ test "a long list of mistakes is cut short" with scenarios {
   with_tool(() => {
     write_plan("bad", "release \"r\" wave a: 5% where true" + "\nor x".repeat(23))
     expect run_command("check bad").stderr.ends_with("^\n... and 3 more\n")
-  })
-}
-
-test "a file saved on Windows is read" with scenarios {
-  with_tool(() => {
-    write_file("plan", "\u{feff}release \"r\" # note\r\nwave a: 5% where true\r\n")
-    expect run_command("check plan") == printed("plan: no mistakes in 1 wave")
-
-    write_file(
-      "plan",
-      "\u{feff}release \"fw-3\"\r\nattribute beta: boolean # opted in\r\n"
-        + "wave testers: 100% where beta\r\nwave rest: 0.01% where true\r\n",
-    )
-    expect run_command("check plan") == printed("plan: no mistakes in 2 waves")
   })
 }
 
@@ -121,14 +125,6 @@ test "a rule for devices outside a region never picks one with no region" with s
     )
     expect run_command("run plan -", input: "id,region\na,eu\nb,\n\"c,1\",us\nd, \n")
       == printed("wave,id\noutside,\"c,1\"")
-  })
-}
-
-test "a region with nothing visible in it wasn't reported" with scenarios {
-  with_tool(() => {
-    write_plan("plan", `release "r" attribute region: text wave outside: 100% where region != "eu"`)
-    expect run_command("run plan -", input: "id,region\na,\u{0}\u{0}\nb,\u{200b}\nc,us\n")
-      == printed("wave,id\noutside,c")
   })
 }
 
@@ -226,61 +222,6 @@ test "explain finds a device by its id" with scenarios {
   })
 }
 
-test "explain shows a quote and a backslash as a rollout file writes them" with scenarios {
-  with_tool(() => {
-    write_plan(
-      "plan",
-      """
-        release "r"
-        attribute region: one of ["eu", "us"] missing as ["N/A"]
-        attribute site: text
-        wave w: 100% where region != "eu"
-        wave rest: 100% where site != "lab"
-        """,
-    )
-    write_file("fleet", "id,region,site\n" + `a,N/A,"u""s\x"` + "\n")
-    expect run_command("explain plan fleet a") == printed("""
-      a is in wave rest.
-      Its bucket for r is 43.36.
-
-      wave w (100%): not taken, as the condition is unknown
-        unknown  region != "eu"  (region is missing)
-
-      wave rest (100%): taken, as the condition is true and bucket 43.36 is below 100
-        true     site != "lab"  (site is {`"u\"s\\x"`})
-      """)
-  })
-}
-
-// Reads the text that comes after `lead`, as a rollout file's would be read.
-fn text_after(lead: Str, message: Str) -> Text? {
-  rest = try message.cut_text(lead).1
-  shown = rest[..(try rest.find_last('"')) + 1]
-  found = tokens.split(shown) catch _ { return none }
-  if found is [only, _] and only.kind is :string(text) { text } else { none }
-}
-
-test "wherever text is shown in quotes, it reads back as that text" with scenarios {
-  marks = [`"`, `\`, "é"]
-  text = "{marks[each(0..3)]}{marks[each(0..3)]}{marks[each(0..3)]}"
-  cell = "\"{text.replace(`"`, `""`)}\""
-  written = "\"{text.replace(`\`, `\\`).replace(`"`, `\"`)}\""
-  with_tool(() => {
-    write_plan("plan", `release "r" attribute site: text wave a: 5% where site is missing`)
-    write_plan("list", "release \"r\" attribute site: one of [{written}] wave a: 5% where site")
-    write_plan("typed", `release "r" attribute site: number wave a: 5% where true`)
-    write_file("fleet", "id,site\na,{cell}\n")
-    write_file("twice", "id,site\n{cell},\n{cell},\n")
-
-    expect text_after("(site is ", run_command("explain plan fleet a").stdout) == text
-    expect text_after("is one of ", run_command("check list").stderr.lines()[0]) == text
-    expect text_after(", but ", run_command("run typed fleet").stderr) == text
-    expect text_after("the id ", run_command("run plan twice").stderr) == text
-    expect text_after("the id ", run_command("explain plan fleet '{text}'").stderr) == text
-    expect text_after("called ", run_command("run plan fleet --wave '{text}'").stderr) == text
-  })
-}
-
 test "a wave or a device is found by its exact name" with scenarios {
   with_tool(() => {
     write_plan(
@@ -310,45 +251,6 @@ test "every command refuses a repeated id, whichever device it's about" with sce
   with_tool(() => {
     expect run_command(command, input: concat([example_fleet, "th-001,T100,us,50,2.0,false\n"]))
       == refused(1, `-:14: error: the id "th-001" is already on line 2`)
-  })
-}
-
-const abroad_first = """
-  release "r"
-  attribute region: text
-  wave early: 100% where region != "eu"
-  wave rest: 100% where true
-  """
-
-const cut_off =
-  "error: this line has no line break, so the file may be cut off. If it's whole, add a line break"
-
-test "an export that's cut off in its last cell selects nobody" with scenarios {
-  with_tool(() => {
-    write_plan("plan", abroad_first)
-    expect run_command("run plan -", input: "id,region\na,us\nb,e") == refused(1, "-:3: {cut_off}")
-  })
-}
-
-test "every command refuses an inventory that's cut at any byte inside a line" with scenarios {
-  (command, file) = each(
-    ("run plan -", "-"),
-    ("run plan fleet --wave early", "fleet"),
-    ("summary plan -", "-"),
-    ("explain plan fleet a", "fleet"),
-  )
-
-  whole = "id,region\r\na,us\n\n\"b\",\"e\"\"u\"\r\né,東😀\n".bytes
-  with_tool(() => {
-    write_plan("plan", abroad_first)
-    for size in 1..whole.size {
-      kept = whole[..size]
-      if kept.last() == '\n' { continue }
-
-      write_file("fleet", kept)
-      line = kept.count(byte => byte == '\n') + 1
-      expect run_command(command, input: kept) == refused(1, "{file}:{line}: {cut_off}")
-    }
   })
 }
 
@@ -452,13 +354,6 @@ fn write_edit(old_waves: [Str], new_waves: [Str]) {
   top = `release "fw-3" attribute region: text attribute battery: number`
   write_plan("old", "{top}\n{old_waves.join("\n")}")
   write_plan("new", "{top}\n{new_waves.join("\n")}")
-}
-
-fn not_only_adds(count: Str, first: Str) -> CommandResult {
-  refused(
-    4,
-    "rollout: this edit drops, displaces or stops excluding {count}, starting with \"{first}\"",
-  )
 }
 
 const ten_devices = "id,region,battery\nh,us,90\ng,eu,80\nf,us,45\ne,,70\nd,us,60\nc,eu,42\n"
@@ -947,128 +842,6 @@ test "--only-adds refuses an unchanged file if a device was excluded on the old 
     write_file("tue", with_gaps.replace("B7", "B1"))
     expect run_command("diff plan plan tue --old-inventory mon --counts --only-adds")
       == not_only_adds("1 device", "b")
-  })
-}
-
-test "an invisible character beside a cell's value doesn't defeat an exclusion" with scenarios {
-  with_tool(() => {
-    write_plan(
-      "plan",
-      """
-        release "fw-3"
-        attribute batch: text missing as ["N/A"]
-        attribute battery: number
-        exclude where batch in ["B7", "B9"]
-        wave all: 100.00% where battery >= 40
-        exclude where id == "h"
-        """,
-    )
-    write_file(
-      "fleet",
-      "id,batch{each("", "\u{200b}")},battery\na,B7\u{0}\u{0},90\nb,B7\u{200b},90\n"
-        + "c,\u{feff} B9 \u{200b},90\nd,N/A\u{0},90\ne\u{200b},B1,50{each("", "\u{0}")}\n"
-        + "f,b7,90\ng,B\u{200b}7,90\n\u{200b}h,B1,90\n",
-    )
-    expect run_command("run plan fleet") == printed("wave,id\nall,e\nall,f\nall,g")
-  })
-}
-
-fn excluding(condition: Str) -> Text {
-  "release \"fw-3\"\nattribute batch: text\nexclude where {condition}\nwave all: 100% where true"
-}
-
-test "an invisible character doesn't make a second device of an excluded one" with scenarios {
-  with_tool(() => {
-    write_plan("plan", excluding(`batch == "B7"`))
-    expect run_command("run plan -", input: "id,batch\na,B7\na\u{200b},B1\n")
-      == refused(1, `-:3: error: the id "a" is already on line 2`)
-  })
-}
-
-test "an invisible character that's pasted into an exclusion is named" with scenarios {
-  with_tool(() => {
-    write_plan("plan", excluding("batch in [\"B7\u{200b}\"]"))
-    expect_mistake(
-      run_command("check plan"),
-      "plan:3:25: error: no value starts or ends with the blank character U+200B\n",
-    )
-  })
-}
-
-test "an invisible character that's pasted into a placeholder is named" with scenarios {
-  with_tool(() => {
-    declaration = "attribute battery: number missing as [\"N/A\u{2060}\"]"
-    write_plan("plan", "release \"fw-3\"\n{declaration}\nwave all: 100% where true")
-    expect_mistake(
-      run_command("check plan"),
-      "plan:2:39: error: a placeholder can't start or end with the blank character U+2060\n",
-    )
-  })
-}
-
-test "only one byte-order mark is skipped, in either kind of file" with scenarios {
-  with_tool(() => {
-    write_plan("plan", `release "r" wave a: 100% where true`)
-    expect run_command("run plan -", input: "\u{feff}\"id\"\nb\n") == printed("wave,id\na,b")
-    expect run_command("run plan -", input: "\u{feff}")
-      == refused(1, "-:1: error: there's no column for `id`")
-    expect run_command("run plan -", input: "\u{feff}\u{feff}") == refused(1, "-:1: {cut_off}")
-    expect run_command("run plan -", input: "\u{feff}\u{feff}\"id\"\nb\n")
-      == refused(1, "-:1: error: an unquoted cell contains a quote")
-
-    write_plan("plan", "\u{feff}\u{feff}release \"r\" wave a: 100% where true")
-    expect_mistake(
-      run_command("check plan"),
-      "plan:1:1: error: this character isn't part of the language\n",
-    )
-  })
-}
-
-test "a rollout file that's cut off inside a number selects nobody" with scenarios {
-  with_tool(() => {
-    write_file(
-      "plan",
-      "release \"fw-3\"\nattribute battery: number\nwave all: 100% where battery >= 4",
-    )
-    expect_mistake(
-      run_command("run plan -", input: "id,battery\na,5\nb,90\n"),
-      "plan:3:34: {cut_off}\n",
-    )
-  })
-}
-
-test "every command refuses a rollout file that's cut at any byte inside a line" with scenarios {
-  command = each(
-    "check cut",
-    "run cut fleet",
-    "summary cut fleet",
-    "explain cut fleet th-001",
-    "diff cut plan fleet",
-    "diff plan cut fleet --only-adds",
-  )
-
-  // The last line has mistakes, which a cut hides.
-  whole = "\u{feff}release \"é\"\r\nwave a: 5% where true # 😀\n &\u{2028}x\n".bytes
-  with_tool(() => {
-    for size in 1..whole.size {
-      kept = whole[..size]
-      if kept.last() == '\n' or kept == "\u{feff}".bytes { continue }
-
-      write_file("cut", kept)
-      outcome = run_command(command)
-      expect_mistake(outcome, "cut:{kept.count(byte => byte == '\n') + 1}:")
-      expect outcome.stderr.lines() is [error, _, _] and error.ends_with(cut_off)
-    }
-  })
-}
-
-test "a rollout file that's empty, or isn't UTF-8, isn't said to be cut off" with scenarios {
-  with_tool(() => {
-    write_file("plan", each("", "\u{feff}"))
-    expect_mistake(run_command("check plan"), "plan:1:1: error: expected the release's name first")
-
-    write_file("plan", [0xff, 0xfe, '\n', 0])
-    expect run_command("check plan") == refused(2, `rollout: "plan": it isn't UTF-8 text`)
   })
 }
 
