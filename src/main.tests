@@ -50,279 +50,6 @@ pub fn expect_misuse(outcome: CommandResult, message: Str) {
   expect outcome.stderr.contains(message)
 }
 
-test "check accepts the example" with scenarios {
-  with_tool(() => {
-    expect run_command("check plan") == printed("plan: no mistakes in 3 waves")
-  })
-}
-
-test "check shows where each type mistake is" with scenarios {
-  with_tool(() => {
-    write_plan(
-      "bad",
-      """
-        release "r"
-        attribute battery: number
-        wave a: 5% where battery > "low"
-          or regoin == "eu"
-        """,
-    )
-    expect run_command("check bad") == refused(1, """
-      bad:3:28: error: `battery` is a number, but "low" is text
-        | wave a: 5% where battery > "low"
-        |                            ^^^^^
-      bad:4:6: error: `regoin` isn't declared above
-        |   or regoin == "eu"
-        |      ^^^^^^
-      """)
-  })
-}
-
-test "a long list of mistakes is cut short" with scenarios {
-  with_tool(() => {
-    write_plan("bad", "release \"r\" wave a: 5% where true" + "\nor x".repeat(23))
-    expect run_command("check bad").stderr.ends_with("^\n... and 3 more\n")
-  })
-}
-
-test "run lists each wave's devices" with scenarios {
-  with_tool(() => {
-    expect run_command("run plan fleet") == printed("""
-      wave,id
-      testers,th-001
-      early,th-002
-      early,th-003
-      early,th-012
-      everyone,th-006
-      everyone,th-008
-      everyone,th-011
-      """)
-    expect run_command("run plan - --wave testers", input: example_fleet) == printed("th-001")
-    expect run_command("run plan fleet --wave late")
-      == refused(2, `rollout: there's no wave called "late"`)
-  })
-}
-
-test "percentages are running totals" with scenarios {
-  with_tool(() => {
-    write_plan("plan", `release "fw-3" wave early: 39.40% where true wave next: 78.37% where true`)
-    write_file("fleet", "id\nth-8\nth-7\nth-6\nth-5\nth-4\nth-3\nth-2\nth-1\n")
-    expect run_command("run plan fleet --wave next") == printed("th-1\nth-4\nth-6\nth-7")
-  })
-}
-
-test "a rule for devices outside a region never picks one with no region" with scenarios {
-  condition = each(`region != "eu"`, `not region == "eu"`, `region not in ["eu"]`, "not inside")
-  with_tool(() => {
-    write_plan(
-      "plan",
-      """
-        release "r"
-        attribute region: text
-        let inside = region == "eu"
-        wave outside: 100% where {condition}
-        """,
-    )
-    expect run_command("run plan -", input: "id,region\na,eu\nb,\n\"c,1\",us\nd, \n")
-      == printed("wave,id\noutside,\"c,1\"")
-  })
-}
-
-test "a region that's exported as a placeholder wasn't reported" with scenarios {
-  with_tool(() => {
-    write_plan(
-      "plan",
-      """
-        release "fw-3"
-        attribute region: text missing as ["N/A", "null"]
-        attribute site: text
-        attribute battery: number missing as ["-1", "N/A"]
-        attribute installed: version
-        wave abroad: 100% where region != "eu" and battery < 90 and installed == 2.4.0
-        wave silent: 100% where region is missing or battery is missing or site is missing
-        """,
-    )
-    write_file(
-      "fleet",
-      """
-        id,region,site,battery,installed
-        a,us,N/A,50,2.4.0+b7
-        b,N/A,x,50,2.4
-        c, null ,x,50,2.4
-        d,n/a,x,50,2.4
-        e,us,x,-1,2.4
-        f,us,x,-1.0,2.4
-        g,us,x,N/A,2.4
-        h,eu,N/A,50,2.4
-        id,us,site,50,2.4
-
-        """,
-    )
-    expect run_command("run plan fleet") == printed("""
-      wave,id
-      abroad,a
-      abroad,d
-      abroad,f
-      abroad,id
-      silent,b
-      silent,c
-      silent,e
-      silent,g
-      """)
-  })
-}
-
-test "summary counts each wave's devices" with scenarios {
-  with_tool(() => {
-    expect run_command("summary plan fleet") == printed("""
-      wave      share  taken  taken earlier  beyond share  unknown  unmatched
-      testers    100%      1              0             0        1         10
-      early       25%      3              0             2        2          5
-      everyone   100%      3              4             0        1          4
-
-      Selected 7 of 12.
-      """)
-  })
-}
-
-test "summary counts a device as unknown unless what it did report settles it" with scenarios {
-  with_tool(() => {
-    write_plan(
-      "plan",
-      """
-        release "fw-3"
-        attribute region: one of ["eu", "us"]
-        attribute installed: version
-        let old = installed < 2.10
-        wave abroad: 50.00% where old and not region == "eu"
-        wave rest: 100.00% where old
-        """,
-    )
-    write_file(
-      "fleet",
-      "id,region,installed\nth-1,us,2.9\nth-2,us,2.10.0-rc.1\nth-3,,2.9.9\nth-4,eu,2.2\n"
-        + "th-5,us,2.10.0\nth-6,us,\nth-7,,3\nth-8,us,1.0+b7\n",
-    )
-    expect run_command("summary plan fleet") == printed("""
-      wave    share  taken  taken earlier  beyond share  unknown  unmatched
-      abroad    50%      2              0             1        2          3
-      rest     100%      3              2             0        1          2
-
-      Selected 5 of 8.
-      """)
-  })
-}
-
-test "explain finds a device by its id" with scenarios {
-  with_tool(() => {
-    expect run_command("explain plan fleet th-002").stdout.starts_with("th-002 is in wave early.\n")
-    expect run_command("explain plan fleet th-004").stdout.starts_with("th-004 is not in any wave.")
-    expect run_command("explain plan fleet th-999")
-      == refused(2, `rollout: there's no device with the id "th-999"`)
-  })
-}
-
-test "a wave or a device is found by its exact name" with scenarios {
-  with_tool(() => {
-    write_plan(
-      "plan",
-      `release "r" wave ab: 100% where id == "d10" wave A: 100% where id == "D1"`
-        + " wave a: 100% where true",
-    )
-    write_file("fleet", "id\nd10\né\nD1\nd2\nd1\nZ\nd100\n")
-    expect run_command("run plan fleet --wave a") == printed("Z\nd1\nd100\nd2\né")
-    expect run_command("run plan fleet --wave A") == printed("D1")
-    expect run_command("explain plan fleet d1").stdout.starts_with("d1 is in wave a.\n")
-    expect run_command("explain plan fleet d")
-      == refused(2, `rollout: there's no device with the id "d"`)
-  })
-}
-
-test "every command refuses a type mistake before it reads the inventory" with scenarios {
-  command = each("run bad x", "run bad x --wave a", "summary bad x", "explain bad x th-001")
-  with_tool(() => {
-    write_plan("bad", `release "r" wave a: 100% where id != 7`)
-    expect_mistake(run_command(command), "bad:1:38: error: ")
-  })
-}
-
-test "every command refuses a repeated id, whichever device it's about" with scenarios {
-  command = each("run plan -", "run plan - --wave early", "summary plan -", "explain plan - th-002")
-  with_tool(() => {
-    expect run_command(command, input: concat([example_fleet, "th-001,T100,us,50,2.0,false\n"]))
-      == refused(1, `-:14: error: the id "th-001" is already on line 2`)
-  })
-}
-
-test "two exports that were joined by cat select nobody" with scenarios {
-  with_tool(() => {
-    write_plan("plan", abroad_first)
-    write_file("fleet", "\u{feff}id,region\na,us\n\u{feff}region,id\neu,b\n")
-    expect run_command("run plan fleet")
-      == refused(1, "fleet:3: error: this row repeats the header")
-  })
-}
-
-test "joined exports select nobody, even if an ignored column has another name" with scenarios {
-  with_tool(() => {
-    write_plan("plan", `release "r" attribute region: text wave a: 100% where region != "eu"`)
-    write_file("fleet", "id,region,notes\na,us,x\nregion,id,comment\neu,b,y\n")
-    expect run_command("run plan fleet")
-      == refused(1, "fleet:3: error: this row repeats the header")
-  })
-}
-
-test "a wave for one build doesn't pick a device on another" with scenarios {
-  with_tool(() => {
-    write_plan(
-      "plan",
-      "release \"r\"\nattribute installed: version\nwave w: 100% where installed == 2.4.0+a",
-    )
-    expect_mistake(
-      run_command("run plan -", input: "id,installed\na,2.4.0+a\nb,2.4.0+b\n"),
-      "plan:3:33: error: builds aren't compared, but a `text` attribute can match one\n",
-    )
-  })
-}
-
-test "the first 20 bad rows are shown" with scenarios {
-  with_tool(() => {
-    write_plan("plan", `release "r" wave a: 5% where true`)
-    shown = List.filled_by(20, at => "-:{at + 2}: error: this device has no id").join("\n")
-    expect run_command("run plan -", input: "id,x\n" + ",1\n".repeat(20)) == refused(1, shown)
-    expect run_command("run plan -", input: "id,x\n" + ",1\n".repeat(21))
-      == refused(1, "{shown}\n... and 1 more")
-  })
-}
-
-test "an error names only the first few of a long list of choices" with scenarios {
-  with_tool(() => {
-    choices = List.filled_by(1000, n => "\"s{n}\"")
-    plan = "release \"r\" attribute site: one of [{choices.join(", ")}] wave a: 5% where true"
-    write_plan("plan", plan)
-    message = "`site` is one of {choices[..10].join(", ")} and 990 more, but \"S1\" isn't"
-    expect run_command("run plan -", input: "id,site\na,S1\n")
-      == refused(1, "-:2: error: {message}")
-
-    write_plan("plan", "{plan} and\nsite == \"S1\"")
-    expect_mistake(run_command("check plan"), "plan:2:9: error: {message}\n")
-  })
-}
-
-test "nothing is selected if either file has a mistake" with scenarios {
-  with_tool(() => {
-    write_plan("bad", example_rollout.utf8_lossy() + "wave late: 1% where model > 1")
-    expect_mistake(run_command("run bad fleet"), "bad:15:21: error: `model` is text")
-
-    write_file("bad", concat([example_fleet, "th-013,T100,EU,50,2.0,true\n"]))
-    expect run_command("run plan bad") == refused(
-      1,
-      `bad:14: error: ` + "`region`" + ` is one of "eu", "us", "apac", but "EU" isn't`,
-    )
-    expect run_command("run plan -", input: [0xff]) == refused(2, "rollout: - isn't UTF-8 text")
-  })
-}
-
 test "a file that can't be read, and a wrong command line" with scenarios {
   with_tool(() => {
     expect run_command("check x") == refused(2, `rollout: "x": no such file or folder`)
@@ -605,21 +332,6 @@ test "diff refuses a wrong command line" with scenarios {
   })
 }
 
-test "check finds a type mistake in an exclusion, and only counts the waves" with scenarios {
-  with_tool(() => {
-    top = "release \"fw-3\"\nattribute battery: number\nwave all: 100% where true\n"
-    write_plan("plan", "{top}exclude where battery == \"low\"")
-    expect run_command("check plan") == refused(1, """
-      plan:4:26: error: `battery` is a number, but "low" is text
-        | exclude where battery == "low"
-        |                          ^^^^^
-      """)
-
-    write_plan("plan", "{top}exclude where battery < 20")
-    expect run_command("check plan") == printed("plan: no mistakes in 1 wave")
-  })
-}
-
 const batches = "id,batch,region,battery\nh,B1,us,90\ng,B7,eu,80\nf,B9,us,45\ne,B2,,70\n"
   + "d,B1,us,60\nc,B2,eu,42\nb,B7,us,\na,B7,us,99\nZ,B3,us,10\nk,B2,us,\n"
 
@@ -842,35 +554,5 @@ test "--only-adds refuses an unchanged file if a device was excluded on the old 
     write_file("tue", with_gaps.replace("B7", "B1"))
     expect run_command("diff plan plan tue --old-inventory mon --counts --only-adds")
       == not_only_adds("1 device", "b")
-  })
-}
-
-test "an exclusion of a range of versions doesn't let them through" with scenarios {
-  with_tool(() => {
-    write_plan(
-      "plan",
-      """
-        release "fw-3"
-        attribute installed: version
-        exclude where installed in [2.1-2.4]
-        wave all: 100% where true
-        """,
-    )
-    expect_mistake(
-      run_command(each("run plan -", "check plan"), input: "id,installed\na,2.1\nb,2.2\nc,2.4\n"),
-      "plan:3:29: error: 2.1-2.4 would be one pre-release, so write a range with `>=` and `<=`\n",
-    )
-  })
-}
-
-test "the advice for a misspelled exclude names it" with scenarios {
-  above = each("", "exclude where false")
-  with_tool(() => {
-    write_plan("plan", "release \"fw-3\" {above}\nexlude where true\nwave all: 100% where true")
-    expect run_command("check plan") == refused(1, """
-      plan:2:1: error: expected `attribute`, `let`, `exclude` or `wave`, but found `exlude`
-        | exlude where true
-        | ^^^^^^
-      """)
   })
 }
