@@ -1,6 +1,6 @@
 import ./checker
 import ./inventory
-import ./model { Plan }
+import ./model { Meaning, Plan }
 
 fn explain_first(source: Str, csv_text: Str) -> Text {
   rollout = checker.compile("{source}\n")
@@ -60,7 +60,8 @@ test "a reported value can't add a line or a terminal code" {
 test "an explanation agrees with the model" (plan: Plan, number: u8) {
   units = model.fleet()
   unit = units[Int(number) % units.size]
-  taker = plan.picks(units).find_where(ids => ids.has(unit.id))
+  meaning = Meaning(plan)
+  taker = meaning.picks(units).find_where(ids => ids.has(unit.id))
   lines = explain_first(plan.text(), model.inventory_text([unit])).lines().map(line => Text(line))
   outcome = if taker is some(at) { "in wave w{at}" } else { "not in any wave" }
   expect lines[0] == "{unit.id} is {outcome}."
@@ -70,10 +71,11 @@ test "an explanation agrees with the model" (plan: Plan, number: u8) {
   expect lines[1] == "Its bucket for model is {place}."
 
   var verdicts = List<Text>()
-  for at, (rule, share) in plan.waves() {
-    verdicts.push(match rule.holds(unit) {
-      _ if plan.recalled().holds(unit) == true => "not taken, as the device is excluded"
-      none if plan.own_rules()[at].0.holds(unit) == true => "not taken, as an exclusion is unknown"
+  for at, wave in meaning.waves {
+    share = wave.share
+    verdicts.push(match meaning.admits(wave, unit) {
+      _ if meaning.excludes(unit) == true => "not taken, as the device is excluded"
+      none if wave.matches(unit) == true => "not taken, as an exclusion is unknown"
       none => "not taken, as the condition is unknown"
       some(false) => "not taken, as the condition is false"
       some(true) if taker == at => {

@@ -88,14 +88,14 @@ pub type Body =
   | alone(Rule)
   | narrows(back: Rank, Rule)
   | widens(back: Rank, Rule)
-  | excludes(back: Rank, Rule)
+  | unless(back: Rank, Rule)
 
 fn Body.rule(self) -> Rule {
   match self {
     :alone(rule) => rule
     :narrows(back, rule) => :both(:named(back), rule)
     :widens(back, rule) => :either(rule, :named(back))
-    :excludes(back, rule) => :both(rule, :opposite(:named(back)))
+    :unless(back, rule) => :both(rule, :opposite(:named(back)))
   }
 }
 
@@ -172,34 +172,50 @@ fn Plan.exclusions_beside(self, stage: Int, is_below: Bool) -> List<Rule> {
   all.filter(exclusion => exclusion.is_below == is_below).map(exclusion => exclusion.rule())
 }
 
-fn Plan.exclusions_in(self, stage: Int) -> List<Rule> {
-  @exclusions_beside(stage, false) + @exclusions_beside(stage, true)
+pub type Role = definition | exclusion | wave(at: Size, Share)
+
+// A statement of a plan's file. `above` has the expanded rule of each definition that it may name.
+pub data Statement { role: Role, rule: Rule, above: List<Rule> }
+
+// Returns the statements below the attributes, in the order of the file.
+pub fn Plan.statements(self) -> List<Statement> {
+  var statements = List<Statement>(), above = List<Rule>()
+  for at, stage in @stages() {
+    for body in stage.definitions {
+      statements.push(Statement { role: :definition, rule: body.rule(), above })
+      above.push(body.rule().expanded(above))
+    }
+
+    for rule in @exclusions_beside(at, is_below: false) {
+      statements.push(Statement { role: :exclusion, rule, above })
+    }
+
+    statements.push(Statement { role: :wave(at, stage.share), rule: stage.body.rule(), above })
+    for rule in @exclusions_beside(at, is_below: true) {
+      statements.push(Statement { role: :exclusion, rule, above })
+    }
+  }
+
+  statements
 }
 
 // The waves are called w0, w1 and so on, unless `shift` starts them further round.
 fn wave_name(at: Int, shift: Int) -> Text { "w{(at + shift) % 4}" }
 
 pub fn Plan.text(self, release: Str = "model", shift: Int = 0) -> Text {
-  var text = "release \"{release}\"", defined = 0
-  for field in Field.all { text.add("\n{field.declaration()}") }
-  for at, stage in @stages() {
-    for body in stage.definitions {
-      text.add("\nlet d{defined} = {written(body.rule(), defined)}")
-      defined += 1
+  var text = "release \"{release}\"\n"
+  for field in Field.all { text.add("{field.declaration()}\n") }
+  for Statement { role, rule, above } in @statements() {
+    opening = match role {
+      :definition => "let d{above.size} ="
+      :exclusion => "exclude where"
+      :wave(at, share) => "wave {wave_name(at, shift)}: {share.text}% where"
     }
 
-    for rule in @exclusions_beside(at, false) {
-      text.add("\nexclude where {written(rule, defined)}")
-    }
-
-    condition = written(stage.body.rule(), defined)
-    text.add("\nwave {wave_name(at, shift)}: {stage.share.text}% where {condition}")
-    for rule in @exclusions_beside(at, true) {
-      text.add("\nexclude where {written(rule, defined)}")
-    }
+    text.add("{opening} {written(rule, above.size)}\n")
   }
 
-  "{text}\n"
+  text
 }
 
 // Uses parentheses only where precedence needs them. `level` is 1 inside `and`, and 2 after `not`.
@@ -230,50 +246,52 @@ fn written(rule: Rule, defined: Int, level: Int = 0) -> Text {
   if needs_parentheses { "({text})" } else { text }
 }
 
-// Returns the rule that an excluded unit meets, with every name replaced by what it stands for.
-pub fn Plan.recalled(self) -> Rule {
-  var definitions = List<Rule>(), recalled = Rule.constant(false)
-  for at, stage in @stages() {
-    for body in stage.definitions { definitions.push(expanded(body.rule(), definitions)) }
-    for rule in @exclusions_in(at) { recalled = :either(recalled, expanded(rule, definitions)) }
-  }
-
-  recalled
-}
-
-// Returns each wave's rule as it had to be written before there were exclusions, with
-// `and not recalled`.
-pub fn Plan.waves(self) -> List<(Rule, Share)> {
-  @own_rules().map(((rule, share)) => (:both(rule, :opposite(@recalled())), share))
-}
-
-// Returns each wave's rule, with every name replaced by the rule that it stands for.
-pub fn Plan.own_rules(self) -> List<(Rule, Share)> {
-  var definitions = List<Rule>(), waves = List<(Rule, Share)>()
-  for stage in @stages() {
-    for body in stage.definitions { definitions.push(expanded(body.rule(), definitions)) }
-    waves.push((expanded(stage.body.rule(), definitions), stage.share))
-  }
-
-  waves
-}
-
-fn expanded(rule: Rule, definitions: [Rule]) -> Rule {
-  match rule {
+// Replaces every name by the rule that it stands for.
+pub fn Rule.expanded(self, definitions: [Rule]) -> Rule {
+  match self {
     :named(back) => definitions.last_items(back + 1).first() else :constant(false)
-    :opposite(inner) => :opposite(expanded(inner, definitions))
-    :both(a, b) => :both(expanded(a, definitions), expanded(b, definitions))
-    :either(a, b) => :either(expanded(a, definitions), expanded(b, definitions))
-    else => rule
+    :opposite(inner) => :opposite(inner.expanded(definitions))
+    :both(a, b) => :both(a.expanded(definitions), b.expanded(definitions))
+    :either(a, b) => :either(a.expanded(definitions), b.expanded(definitions))
+    else => self
   }
+}
+
+// What a plan says, with its names expanded and its exclusions joined by `or`.
+pub type Meaning { exclusion: Rule, pub readonly waves: List<Wave> }
+
+pub type Wave { condition: Rule, pub readonly share: Share }
+
+pub fn Meaning.new(plan: Plan) -> Meaning {
+  var exclusion = Rule.constant(false), waves = List<Wave>()
+  for Statement { role, rule, above } in plan.statements() {
+    match role {
+      :definition => {}
+      :exclusion => exclusion = :either(exclusion, rule.expanded(above))
+      :wave(_, share) => waves.push(Wave { condition: rule.expanded(above), share })
+    }
+  }
+
+  Meaning { exclusion, waves }
+}
+
+// Says whether the unit meets an exclusion. Here and below, none stands for unknown.
+pub fn Meaning.excludes(self, unit: Unit) -> Bool? { @exclusion.holds(unit) }
+
+// Says whether the unit meets the wave's own condition, whatever the exclusions say.
+pub fn Wave.matches(self, unit: Unit) -> Bool? { @condition.holds(unit) }
+
+// Says whether the unit matches the wave and isn't excluded.
+pub fn Meaning.admits(self, wave: Wave, unit: Unit) -> Bool? {
+  Rule.both(wave.condition, :opposite(@exclusion)).holds(unit)
 }
 
 // Returns none for unknown.
-pub fn Rule.holds(self, unit: Unit) -> Bool? {
+fn Rule.holds(self, unit: Unit) -> Bool? {
   match self {
     :constant(holds) => holds
     :beta => (try unit.rank(:beta)) == 1
-    :named(_) => panic("Plan.waves replaces every name")
+    :named(_) => panic("the rule has to be expanded first")
     :compare(field, relation, rank) =>
       field.relates(try unit.rank(field), relation, field.fit(rank))
     :limit_first(rank, relation, field) => {
@@ -318,10 +336,10 @@ pub fn Unit.is_within(self, share: Share, release: Str = "model") -> Bool {
 }
 
 // Each wave in turn takes its units from those that are left. Returns each wave's ids.
-pub fn Plan.picks(self, units: [Unit], release: Str = "model") -> List<List<Text>> {
+pub fn Meaning.picks(self, units: [Unit], release: Str = "model") -> List<List<Text>> {
   var left = copy units, picks = List<List<Text>>()
-  for (rule, share) in @waves() {
-    taken = left.filter(unit => rule.holds(unit) == true and unit.is_within(share, release))
+  for wave in @waves {
+    taken = left.filter(unit => @admits(wave, unit) == true and unit.is_within(wave.share, release))
     left.retain(unit => not taken.has(unit))
     picks.push(taken.map(unit => unit.id))
   }
@@ -366,7 +384,7 @@ pub fn Edition.units(self) -> List<Unit> {
 // Returns the wave of each unit that's picked, by its id.
 pub fn Edition.picks(self) -> Map<Text, Text> {
   var picks = Map<Text, Text>()
-  for at, ids in @plan.picks(@units(), @release()) {
+  for at, ids in Meaning(@plan).picks(@units(), @release()) {
     for id in ids { picks[id] = wave_name(at, @shift) }
   }
 
@@ -376,11 +394,12 @@ pub fn Edition.picks(self) -> Map<Text, Text> {
 fn Edition.why_not(self, unit: Unit?, name: Str) -> Text {
   found = unit else return "no such device"
   at = @wave_names().find_where(other => other == name) else return "no such wave"
-  if @plan.recalled().holds(found) == true { return "excluded" }
-  (rule, share) = @plan.waves()[at]
-  holds = rule.holds(found) else return "unknown"
-  if not holds { return "unmatched" }
-  if found.is_within(share, @release()) { "taken earlier" } else { "beyond share" }
+  meaning = Meaning(@plan)
+  if meaning.excludes(found) == true { return "excluded" }
+  wave = meaning.waves[at]
+  is_admitted = meaning.admits(wave, found) else return "unknown"
+  if not is_admitted { return "unmatched" }
+  if found.is_within(wave.share, @release()) { "taken earlier" } else { "beyond share" }
 }
 
 // Returns the cells of each row that `diff` lists.
@@ -407,8 +426,8 @@ pub fn differences(before: Edition, after: Edition) -> List<List<Text>> {
 
 // Returns the ids for which `--only-adds` refuses the edit.
 pub fn objections(before: Edition, after: Edition) -> List<Text> {
-  recalled = before.plan.recalled()
-  excluded = before.units().filter(unit => recalled.holds(unit) == true).map(unit => unit.id)
+  meaning = Meaning(before.plan)
+  excluded = before.units().filter(unit => meaning.excludes(unit) == true).map(unit => unit.id)
   refused = differences(before, after).filter(row => {
     [id, change, _, _, why] = row else panic("a row has five cells")
     change == "dropped" or (change == "moved" and why != "taken earlier") or excluded.has(id)
@@ -419,27 +438,23 @@ pub fn objections(before: Edition, after: Edition) -> List<Text> {
 
 // Returns the lines that explain each statement. `verdicts` has the words for each wave.
 pub fn Plan.explanation(self, unit: Unit, verdicts: [Text]) -> List<Text> {
-  var definitions = List<Rule>(), lets = List<Text>(), waves = List<Text>()
-  var exclusions = List<Text>(), number = 0
-  for at, stage in @stages() {
-    for body in stage.definitions {
-      lets.append(["", "let d{definitions.size}"])
-      lets.append(tree(body.rule(), definitions, unit, ""))
-      definitions.push(expanded(body.rule(), definitions))
+  var lets = List<Text>(), exclusions = List<Text>(), waves = List<Text>(), number = 0
+  for Statement { role, rule, above } in @statements() {
+    lines = tree(rule, above, unit, "")
+    match role {
+      :definition => lets.append(section("let d{above.size}", lines))
+      :exclusion => {
+        number += 1
+        exclusions.append(section("exclusion {number}", lines))
+      }
+      :wave(at, share) => waves.append(section("wave w{at} ({share.text}%): {verdicts[at]}", lines))
     }
-
-    for rule in @exclusions_in(at) {
-      number += 1
-      exclusions.append(["", "exclusion {number}"])
-      exclusions.append(tree(rule, definitions, unit, ""))
-    }
-
-    waves.append(["", "wave w{at} ({stage.share.text}%): {verdicts[at]}"])
-    waves.append(tree(stage.body.rule(), definitions, unit, ""))
   }
 
   lets + exclusions + waves
 }
+
+fn section(heading: Text, lines: List<Text>) -> List<Text> { ["", heading] + lines }
 
 fn tree(rule: Rule, definitions: [Rule], unit: Unit, indent: Str) -> List<Text> {
   (label, children): (Text, List<Rule>) = match rule {
@@ -451,7 +466,7 @@ fn tree(rule: Rule, definitions: [Rule], unit: Unit, indent: Str) -> List<Text> 
     else => (written(rule, definitions.size) + evidence(rule, unit), [])
   }
 
-  truth = expanded(rule, definitions).holds(unit).map(holds => "{holds}") else "unknown"
+  truth = rule.expanded(definitions).holds(unit).map(holds => "{holds}") else "unknown"
   var lines: List<Text> = ["  {truth.pad_end(7)}  {indent}{label}"]
   for child in children { lines.append(tree(child, definitions, unit, "{indent}  ")) }
   lines

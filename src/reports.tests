@@ -1,7 +1,7 @@
 import random
 import ./checker
 import ./inventory
-import ./model { Edition, Plan, Share, Unit }
+import ./model { Edition, Meaning, Plan, Share, Unit }
 
 fn load(plan: Plan, units: [Unit]) -> (Rollout, List<Device>) {
   rollout = checker.compile(plan.text())
@@ -17,7 +17,7 @@ test "any part of the fleet, in any order, is picked as the model says" (plan: P
   (rollout, devices) = load(plan, units)
 
   var expected = "wave,id\n"
-  for at, all_ids in plan.picks(model.fleet()) {
+  for at, all_ids in Meaning(plan).picks(model.fleet()) {
     ids = all_ids.filter(id => units.any(unit => unit.id == id))
     expect wave_members(rollout, devices, at) == ids.map(id => "{id}\n").join("")
     for id in ids { expected.add("w{at},{id}\n") }
@@ -30,28 +30,29 @@ test "blank characters around the cells never change who is picked" (plan: Plan,
   units = model.fleet()
   rollout = checker.compile(plan.text())
   devices = inventory.read(model.with_blanks(model.inventory_text(units), seed), rollout.attributes)
-  expect rollout.select(devices) == plan.picks(units)
+  expect rollout.select(devices) == Meaning(plan).picks(units)
 }
 
 test "the summary's counts are the model's" (plan: Plan) {
   units = model.fleet()
   (rollout, devices) = load(plan, units)
-  picks = plan.picks(units)
+  meaning = Meaning(plan)
+  picks = meaning.picks(units)
   tallies = tally(rollout, devices)
   report = summary(rollout, devices)
   expect report.ends_with("\nSelected {picks.sum(ids => ids.size)} of {units.size}.\n")
 
-  recalled = plan.recalled()
-  others = units.filter(unit => recalled.holds(unit) != true)
-  for at, (rule, share) in plan.waves() {
-    matching = others.filter(unit => rule.holds(unit) == true)
+  others = units.filter(unit => meaning.excludes(unit) != true)
+  for at, wave in meaning.waves {
+    share = wave.share
+    matching = others.filter(unit => meaning.admits(wave, unit) == true)
     within = matching.count(unit => unit.is_within(share))
     expect tallies[at] == Tally {
       taken: picks[at].size,
       taken_earlier: within - picks[at].size,
       beyond_share: matching.size - within,
-      unknown: others.count(unit => rule.holds(unit) is none),
-      unmatched: others.count(unit => rule.holds(unit) == false),
+      unknown: others.count(unit => meaning.admits(wave, unit) is none),
+      unmatched: others.count(unit => meaning.admits(wave, unit) == false),
       excluded: units.size - others.size,
     }
 
@@ -154,8 +155,8 @@ test "adding exclusions only ever drops devices, and drops all that meet one" (n
   }
 
   listed = waves_by_id(selection(after.rollout, after.devices))
-  recalled = now.plan.recalled()
+  meaning = Meaning(now.plan)
   for unit in now.units() {
-    if listed.has(unit.id) { expect recalled.holds(unit) == false }
+    if listed.has(unit.id) { expect meaning.excludes(unit) == false }
   }
 }
