@@ -268,7 +268,7 @@ The numbers in `--counts`, a row's `change`, and which moves `--only-adds` refus
 
 **The tests** generate rollout files with chains of `let`s, exclusions and every kind of condition,
 and compare the lists, the summary, the explanation and the diff of two files with a separate model
-(src/model.tests). They plant type mistakes in those files and check each location, read generated
+(src/model/). They plant type mistakes in those files and check each location, read generated
 inventories back, and check versions and buckets against models too. test/large.py runs the built
 program on 200,000 devices, and test/growth.py checks that its time grows in step with long lists of
 choices, placeholders, attributes, exclusions and waves.

@@ -1,5 +1,6 @@
 import ./inventory
-import ./model { Plan }
+import ./model/inputs
+import ./model/plans { Plan }
 import ./samples
 
 const declarations = """
@@ -183,7 +184,7 @@ const places_for_text: List<Text> = [
 
 test "text with a blank character at an end is refused, and any but a space is named" {
   place = "{each(places_for_text)} wave last: 5% where true"
-  for blank in model.blank_characters.replace("\n", "").chars {
+  for blank in inputs.blank_characters.replace("\n", "").chars {
     expect refusals(place.replace("X", "\"B{blank}7\"")).is_empty()
 
     code = "U+{Int(blank).hex(4).upper_ascii()}"
@@ -362,7 +363,7 @@ test "a mistake anywhere in a file is reported once, where it is" (
   place: u8,
   kind: u8,
 ) {
-  source = plan.text()
+  source = inputs.rollout_text(plan)
   starts = part_starts(source)
   at = starts[Int(place) % starts.size]
   (part, offset) = ill_typed[Int(kind) % ill_typed.size]

@@ -1,6 +1,8 @@
 import ./checker
 import ./inventory
-import ./model { Meaning, Plan }
+import ./model/answers { Meaning }
+import ./model/inputs
+import ./model/plans { Plan }
 
 fn explain_first(source: Str, csv_text: Str) -> Text {
   rollout = checker.compile("{source}\n")
@@ -58,33 +60,35 @@ test "a reported value can't add a line or a terminal code" {
 }
 
 test "an explanation agrees with the model" (plan: Plan, number: u8) {
-  units = model.fleet()
+  units = plans.fleet()
   unit = units[Int(number) % units.size]
   meaning = Meaning(plan)
   taker = meaning.picks(units).find_where(ids => ids.has(unit.id))
-  lines = explain_first(plan.text(), model.inventory_text([unit])).lines().map(line => Text(line))
+  lines = explain_first(inputs.rollout_text(plan), inputs.inventory_text([unit]))
+    .lines()
+    .map(line => Text(line))
   outcome = if taker is some(at) { "in wave w{at}" } else { "not in any wave" }
   expect lines[0] == "{unit.id} is {outcome}."
 
-  hundredths = model.bucket("model", unit.id)
+  hundredths = plans.bucket("model", unit.id)
   place = "{hundredths / 100}.{(hundredths % 100).zero_pad(2)}"
   expect lines[1] == "Its bucket for model is {place}."
 
   var verdicts = List<Text>()
   for at, wave in meaning.waves {
-    share = wave.share
+    share = wave.share.text
     verdicts.push(match meaning.admits(wave, unit) {
       _ if meaning.excludes(unit) == true => "not taken, as the device is excluded"
       none if wave.matches(unit) == true => "not taken, as an exclusion is unknown"
       none => "not taken, as the condition is unknown"
       some(false) => "not taken, as the condition is false"
       some(true) if taker == at => {
-        "taken, as the condition is true and bucket {place} is below {share.text}"
+        "taken, as the condition is true and bucket {place} is below {share}"
       }
-      some(true) if unit.is_within(share) => "not taken, as wave w{taker else -1} took it first"
-      some(true) => "not taken, as bucket {place} is not below {share.text}"
+      some(true) if wave.reaches(unit) => "not taken, as wave w{taker else -1} took it first"
+      some(true) => "not taken, as bucket {place} is not below {share}"
     })
   }
 
-  expect lines[2..] == plan.explanation(unit, verdicts)
+  expect lines[2..] == answers.explanation(plan, unit, verdicts)
 }

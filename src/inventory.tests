@@ -1,5 +1,5 @@
 import ./checker
-import ./model
+import ./model/inputs
 import ./samples
 import ./values { Number }
 
@@ -26,7 +26,7 @@ test "an empty or blank cell is missing" {
 }
 
 test "a cell is missing just when there's nothing to see in it" (picks: List<u8>) {
-  characters = model.blank_characters.char_list()
+  characters = inputs.blank_characters.char_list()
   blank = picks.map(pick => "{characters[Int(pick) % characters.size]}").join("")
   expect read("id,region,battery\na,\"{blank}\",\"{blank}\"\n", attributes)[0].readings
     == [:text("a"), none, none]
@@ -51,7 +51,7 @@ test "blank characters around the cells hide no flaw, and add none" (seed: u16) 
     "id,region,battery,region\n",
     "id,,region,,battery,,,\na,,eu,,1,,,\n",
   ] {
-    expect complaints(model.with_blanks(export, seed)) == complaints(export)
+    expect complaints(inputs.with_blanks(export, seed)) == complaints(export)
   }
 }
 

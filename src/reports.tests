@@ -1,23 +1,25 @@
 import random
 import ./checker
 import ./inventory
-import ./model { Edition, Meaning, Plan, Share, Unit }
+import ./model/answers { Meaning }
+import ./model/inputs
+import ./model/plans { Edition, Plan, Share, Unit }
 
 fn load(plan: Plan, units: [Unit]) -> (Rollout, List<Device>) {
-  rollout = checker.compile(plan.text())
-  devices = inventory.read(model.inventory_text(units), rollout.attributes)
+  rollout = checker.compile(inputs.rollout_text(plan))
+  devices = inventory.read(inputs.inventory_text(units), rollout.attributes)
   (rollout, devices)
 }
 
 // The model always sees the whole fleet in order, and the program sees a shuffled part of it.
 test "any part of the fleet, in any order, is picked as the model says" (plan: Plan, seed: u8) {
-  var units = model.fleet(), rng = random.new(seed)
+  var units = plans.fleet(), rng = random.new(seed)
   rng.shuffle(edit units)
   units.truncate(units.size - rng.below(units.size))
   (rollout, devices) = load(plan, units)
 
   var expected = "wave,id\n"
-  for at, all_ids in Meaning(plan).picks(model.fleet()) {
+  for at, all_ids in Meaning(plan).picks(plans.fleet()) {
     ids = all_ids.filter(id => units.any(unit => unit.id == id))
     expect wave_members(rollout, devices, at) == ids.map(id => "{id}\n").join("")
     for id in ids { expected.add("w{at},{id}\n") }
@@ -27,14 +29,15 @@ test "any part of the fleet, in any order, is picked as the model says" (plan: P
 }
 
 test "blank characters around the cells never change who is picked" (plan: Plan, seed: u8) {
-  units = model.fleet()
-  rollout = checker.compile(plan.text())
-  devices = inventory.read(model.with_blanks(model.inventory_text(units), seed), rollout.attributes)
+  units = plans.fleet()
+  rollout = checker.compile(inputs.rollout_text(plan))
+  devices =
+    inventory.read(inputs.with_blanks(inputs.inventory_text(units), seed), rollout.attributes)
   expect rollout.select(devices) == Meaning(plan).picks(units)
 }
 
 test "the summary's counts are the model's" (plan: Plan) {
-  units = model.fleet()
+  units = plans.fleet()
   (rollout, devices) = load(plan, units)
   meaning = Meaning(plan)
   picks = meaning.picks(units)
@@ -44,9 +47,9 @@ test "the summary's counts are the model's" (plan: Plan) {
 
   others = units.filter(unit => meaning.excludes(unit) != true)
   for at, wave in meaning.waves {
-    share = wave.share
+    share = wave.share.text
     matching = others.filter(unit => meaning.admits(wave, unit) == true)
-    within = matching.count(unit => unit.is_within(share))
+    within = matching.count(unit => wave.reaches(unit))
     expect tallies[at] == Tally {
       taken: picks[at].size,
       taken_earlier: within - picks[at].size,
@@ -59,22 +62,22 @@ test "the summary's counts are the model's" (plan: Plan) {
     Tally { taken, taken_earlier, beyond_share, unknown, unmatched, excluded } = tallies[at]
     last = if plan.exclusions is none { "" } else { " {excluded}" }
     expect report.lines()[at + 1].words().list().join(" ")
-      == "w{at} {share.text}% {taken} {taken_earlier} {beyond_share} {unknown} {unmatched}{last}"
+      == "w{at} {share}% {taken} {taken_earlier} {beyond_share} {unknown} {unmatched}{last}"
   }
 }
 
 fn side(edition: Edition, seed: Int) -> Side {
   var units = edition.units(), rng = random.new(u64(seed))
   rng.shuffle(edit units)
-  rollout = checker.compile(edition.text())
-  Side(rollout, inventory.read(model.inventory_text(units), rollout.attributes))
+  rollout = checker.compile(inputs.edition_text(edition))
+  Side(rollout, inventory.read(inputs.inventory_text(units), rollout.attributes))
 }
 
 test "a diff's rows are the model's, in whatever order the exports are" (
   was: Edition,
   now: Edition,
 ) {
-  rows = model.differences(was, now).map(cells => "{cells.join(",")}\n")
+  rows = answers.differences(was, now).map(cells => "{cells.join(",")}\n")
   expect change_list(changes.between(side(was, 1), side(now, 2)))
     == "id,change,from,to,why\n{rows.join("")}"
 }
@@ -96,7 +99,8 @@ test "a diff's rows turn the old list into the new one" (was: Edition, now: Edit
 }
 
 test "a diff's counts are the model's" (was: Edition, now: Edition) {
-  (old_picks, new_picks, rows) = (was.picks(), now.picks(), model.differences(was, now))
+  (old_picks, new_picks, rows) =
+    (answers.wave_by_id(was), answers.wave_by_id(now), answers.differences(was, now))
   var names = now.wave_names()
   for name in was.wave_names() { names.push_unique(name) }
 
@@ -120,7 +124,7 @@ test "what's still to be sent is the new list, less what has gone out" (
   was: Edition,
   now: Edition,
 ) {
-  (old_picks, new_picks) = (was.picks(), now.picks())
+  (old_picks, new_picks) = (answers.wave_by_id(was), answers.wave_by_id(now))
   (before, after) = (side(was, 1), side(now, 2))
   for last in 0..was.wave_names().size {
     gone_out = was.wave_names()[..last + 1]
@@ -139,7 +143,7 @@ test "what's still to be sent is the new list, less what has gone out" (
 test "--only-adds objects to the devices that the model does" (was: Edition, now: Edition) {
   changed = changes.between(side(was, 1), side(now, 2))
   expect changed.filter(change => change.breaks_only_adds()).map(change => Text(change.id))
-    == model.objections(was, now)
+    == answers.objections(was, now)
 }
 
 test "raising any of the percentages passes --only-adds" (was: Edition, shares: [Share; 4]) {

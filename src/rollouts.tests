@@ -1,4 +1,4 @@
-import ./model
+import ./model/plans
 
 fn everyone(shares: [Percent], release: Str = "fw-2.4.0") -> Rollout {
   waves = shares.map(share => Wave { name: "", condition: :constant(true), share })
@@ -18,7 +18,7 @@ test "buckets never change" {
 }
 
 test "a bucket follows README.md's formula, for any names" (release: Text, id: Text) {
-  expect bucket(release, id) == Hundredths.units(model.bucket(release, id))
+  expect bucket(release, id) == Hundredths.units(plans.bucket(release, id))
 }
 
 // The proofs about raising a percentage start from the number that was read.
