@@ -1,7 +1,9 @@
 # rollout
 
-A small typed language for choosing which devices get each wave of a firmware update, and the
-command that checks and runs it. It only reads the files that you name, and prints.
+`rollout` chooses which devices get each wave of a firmware update. You describe the waves in a
+small typed language, and give it your inventory of devices as a CSV file. It lists the devices in
+each wave, explains any one device's outcome, and shows what an edit would change. It sends no
+update itself: it only reads the files that you name, and prints.
 
 ## Try it
 
@@ -22,27 +24,52 @@ Build it with `stet release -o out/rollout`. This is examples/thermostat.rollout
     wave early:      25% where ready and region != "eu"
     wave everyone:  100% where ready and region is not missing
 
-Run it on the inventory in examples/fleet.csv:
+The inventory in examples/fleet.csv has a row for each of twelve devices, and begins like this:
 
-    out/rollout check examples/thermostat.rollout
-    out/rollout run examples/thermostat.rollout examples/fleet.csv
-    out/rollout run examples/thermostat.rollout examples/fleet.csv --wave early
-    out/rollout summary examples/thermostat.rollout examples/fleet.csv
-    out/rollout explain examples/thermostat.rollout examples/fleet.csv th-004
+    id,model,region,battery,installed,beta
+    th-001,T100,eu,92,2.3.1,true
+    th-002,T100,us,64,2.3.1,false
 
-`run` prints `wave,id` rows as CSV, or with `--wave` just that wave's ids. `summary` counts the
-devices that each wave takes, and why it leaves the others. `explain` shows each part of each
-condition for one device, as in:
+`run` lists the selected devices as CSV. With `--wave early`, it prints just that wave's ids.
 
+    $ out/rollout run examples/thermostat.rollout examples/fleet.csv
+    wave,id
+    testers,th-001
+    early,th-002
+    early,th-003
+    early,th-012
+    everyone,th-006
+    everyone,th-008
+    everyone,th-011
+
+`summary` counts the devices that each wave takes, and why it leaves the others.
+
+    $ out/rollout summary examples/thermostat.rollout examples/fleet.csv
+    wave      share  taken  taken earlier  beyond share  unknown  unmatched
+    testers    100%      1              0             0        1         10
+    early       25%      3              0             2        2          5
+    everyone   100%      3              4             0        1          4
+
+    Selected 7 of 12.
+
+`explain` shows each part of each condition for one device. Here is what it says of one wave, for a
+device that didn't report its region:
+
+    $ out/rollout explain examples/thermostat.rollout examples/fleet.csv th-004 | grep -A3 early
     wave early (25%): not taken, as the condition is unknown
       unknown  all of
       true       ready
       unknown    region != "eu"  (region is missing)
 
+`check` looks for mistakes in a rollout file, and needs no inventory.
+
+    $ out/rollout check examples/thermostat.rollout
+    examples/thermostat.rollout: no mistakes in 3 waves
+
 The exit code is 1 for a mistake in either file, 2 for a wrong command line, an unknown wave or
 device, or a file that can't be read as UTF-8, 3 if output was lost, and 4 if `diff --only-adds`
 refuses an edit. With 1, 2 or 4, nothing is selected. A closed pipe, as with `| head`, ends it
-quietly with 141.
+quietly with 141. Read the [limits](#limits) before you rely on it for a recall.
 
 ## The language
 
@@ -50,9 +77,7 @@ A file starts with `release "NAME"`, and then has these, with each name declared
 Line breaks are just whitespace, and `#` starts a comment.
 
 The last line has to end with a line break, even if it's a comment. Otherwise every command refuses
-the file, since it may have been cut off. **A cut between two lines can't be seen:** if what's left
-is valid, it's run without the exclusions and waves that were lost. So it's safest to write
-exclusions above the waves.
+the file, since it may have been cut off.
 
 | Statement | Meaning |
 |-|-|
@@ -113,11 +138,8 @@ as in `U+200B`. Those in the middle of a text are kept, and so is all of the rel
 **Builds** aren't compared. In the inventory, the `+b7` of `2.4.0+b7` is ignored, and in a condition
 it's a mistake. To match a build, declare the attribute as `text`.
 
-**A range of versions** is written `installed >= 2.1 and installed <= 2.4`. In a condition, `2.1-2.4`
-is a mistake, as is any version in which a `-` is followed by digits, a dot and a digit. That rule
-has two limits. **`2-4` is still a pre-release** of 2, and matches no range. And a real pre-release
-such as `1.0.0-0.3.7` can be named only if the attribute is declared as `text`, though an inventory
-may report it as a version.
+**A range of versions** is written `installed >= 2.1 and installed <= 2.4`. In a condition,
+`2.1-2.4` is a mistake, as is any version in which a `-` is followed by digits, a dot and a digit.
 
 **Percentages.** Each device has a bucket from 0.00 to 99.99, and a wave of 25% reaches the matching
 devices whose bucket is below 25. That's about a quarter of them, and not an exact count, which
@@ -129,17 +151,16 @@ reshuffles the devices, and renaming a wave doesn't.
 bucket, so percentages are running totals: with one condition, waves of 5%, 25% and 100% take about
 5%, another 20% and the rest. A second wave of 5% there would take nobody.
 
-**The inventory** is a UTF-8 CSV file, or `-` for standard input. Its header names `id` and every
+## The inventory
+
+The inventory is a UTF-8 CSV file, or `-` for standard input. Its header names `id` and every
 declared attribute, and other columns are ignored. Cells are trimmed, and a blank one is missing.
 A missing or repeated id, or a value of the wrong type, is reported with its line and stops the run.
-So is a row that has just the header's names, in any order, as when two exports are joined by `cat`.
-If any attribute is declared, so is a row whose cells include `id` and every declared name.
-Such a row is refused even if one of its cells is a placeholder.
-It's held in memory: a million devices with three attributes took 2 seconds and 440 MB to `run`.
+So is a last line that has no line break, since the file may have been cut off.
 
-An inventory whose last line has no line break is refused, since it may have been cut off. **A cut
-between two rows can't be seen:** the devices after it are just left out, so compare the total in
-`summary` with the size of your fleet.
+A row that repeats the header, as when two exports are joined by `cat`, stops the run too. That's a
+row with just the header's names, in any order. If any attribute is declared, it's also a row whose
+cells include `id` and every declared name. It's refused even if one of its cells is a placeholder.
 
 ## Editing a live rollout
 
@@ -149,18 +170,18 @@ instead. One of the inventories may be `-`. The files are checked in the order O
 inventory, NEW's, and the first that's refused stops the command, as it would stop `run`.
 
 It prints a CSV row for each device whose wave differs, with ids in byte order. Devices are matched
-by id, and waves by name alone.
+by id, and waves by name alone. For example, examples/edited.rollout raises the wave `early` to
+100%, adds the model T300, and asks for a battery level of 50:
 
+    $ out/rollout diff examples/thermostat.rollout examples/edited.rollout examples/fleet.csv
     id,change,from,to,why
-    a,moved,rest,early,taken earlier
-    b,dropped,rest,,unknown
-    c,added,,rest,beyond share
+    th-006,moved,everyone,early,taken earlier
+    th-007,added,,early,unmatched
+    th-011,dropped,everyone,,unmatched
 
 `why` says why NEW doesn't put the device in its `from` wave, or for one that's added, why OLD
 didn't put it in its `to` wave. It's `no such device` if that side's inventory lacks it, else
 `no such wave` if that side lacks the wave, else the column where `summary` counts it.
-
-On a million devices it takes about as long as two `run`s, and 800 MB.
 
 **`--counts`** prints a table instead, of how many devices each wave has in OLD and in NEW, and how
 many joined it and left it. NEW's waves come first, and then those that only OLD has.
@@ -170,108 +191,96 @@ what's still to be sent, which is what `run NEW INVENTORY` prints, less the devi
 out. Adding `--wave NAME` prints only the ids that are left in NEW's wave NAME. It can't go with
 `--counts`.
 
-**`--sent` knows only what OLD selects from its inventory,** and not what was really sent. So give
-it the export that was used then, by `--old-inventory`. With a later export, a device whose readings
-have changed could be sent the update twice, or not at all.
-
 **`--only-adds`** is for a script that approves edits, and goes with any of these. If any device is
 dropped, is moved with a `why` other than `taken earlier`, or is added though it meets an exclusion
-of OLD on OLD's inventory, it prints nothing and exits with 4. Standard error gives how many there
-are, and the first one's id. So it refuses a new exclusion that drops a device, deleting one that
-kept a device out, and renaming a wave that has devices. A device may still be added if OLD's
-inventory lacks it, or OLD's exclusions are only unknown for it. Without this option, differences
-exit with 0.
+of OLD on OLD's inventory, it prints nothing and exits with 4. So it refuses a new exclusion that
+drops a device, deleting one that kept a device out, and renaming a wave that has devices. With
+`--old-inventory`, it refuses even an unchanged file if that now selects a device whose earlier
+readings met an exclusion. A device may still be added if OLD's inventory lacks it, or OLD's
+exclusions are only unknown for it. Without this option, differences exit with 0.
+
+Standard error gives the number of such devices and the first one's id. For the edit above, it says:
+
+    rollout: this edit drops, displaces or stops excluding 1 device, starting with "th-011"
+
+## Limits
+
+**Damaged files can look whole.**
+- A cut between two lines can't be seen. What's left of a rollout file is run if it's valid, so
+  write exclusions above the waves. An inventory just loses its later devices, so compare the total
+  in `summary` with the size of your fleet.
+- A header that's spelled differently or joined to a cut line can pass for a device, and so can a
+  footer. Two stray quotes can merge the rows between them into one.
+
+**A condition can miss the devices that you meant.**
+- Text is compared exactly, so `b7` escapes an exclusion of `B7`. An exclusion that matches nobody
+  gets no warning.
+- Versions of other schemes are ordered as in Semantic Versioning, so git's `2.4.0-5-gabc123` is
+  below `2.4.0`.
+- `2-4` is a pre-release of 2, and isn't refused as a range. A real pre-release that looks like a
+  range, such as `1.0.0-0.3.7`, can be named only if the attribute is declared as `text`, though an
+  inventory may report it as a version.
+
+**`diff` knows only the files that you give it.**
+- `--sent` goes by what OLD selects, and not by what was really sent. So give it the export that
+  was used then, by `--old-inventory`. With a later export, a device whose readings have changed
+  could be sent the update twice, or not at all.
+- `--only-adds` passes putting the last wave first, and any edit if the inventory has no devices.
+
+**Large inputs take memory and time.**
+- The inventory is held in memory. A million devices with three attributes take about 2 seconds and
+  440 MB to `run`, and twice as long and 800 MB to `diff`.
+- Each exclusion is tried on each device, so one `in` list is much faster than many exclusions.
 
 ## What's proved, and what's tested
 
-The proofs start from the parsed rollout file and the inventory's rows and cells, and stop at the
-lists and counts that are then printed. They're about runs that finish. For every command, these
-are only tested:
-- That a correct rollout file or inventory is accepted, and that an error gives the right location.
-- Acting on the command line: using the right files, finding the wave or device that's named, and
-  giving the exit code, including the 4 of `--only-adds`.
-- Turning the results into text.
+The proofs start from the parsed rollout file and the inventory's cells, and stop at the lists and
+counts that are then printed. They cover the runs that finish.
 
-**Proved of the rollout file:**
-- One whose last line has no line break is never accepted. Decoding its bytes is only tested.
-- A file that's accepted is well typed. Every name is declared once, above its use. A comparison or
-  a list has only values of its attribute's type, and only numbers and versions are ordered. Two
-  `one of` attributes that are compared have a value in common. No text is compared with a
-  placeholder of its attribute, and no choice is a placeholder too. No version in a condition names
-  a build.
-- The rollout that's run has each statement of the file, with the same conditions, so no mistake is
-  skipped or replaced.
-- No command ever compares values of two types, and evaluating a condition can't crash, except by
-  running out of stack or memory.
-- No command prints its answer until the rollout file has been accepted, and the inventory too if
-  it takes one. For `diff`, that's on both sides.
+**These are proved of the two files:**
+- Neither is accepted if its last line has no line break, and no answer is printed until every file
+  has been accepted. The message that's kept for an error is at most 400 bytes.
+- An accepted rollout file is well typed, declares each name once above its use, and is run just as
+  it's written. No command compares values of two types.
+- Each row of an accepted inventory is one device, with its own id and values of the declared types.
+  A value is missing just when its trimmed cell is empty or a placeholder.
 
-Parsing is only tested. So are how a number, version, boolean or percentage is read, here or in the
-inventory, that a range such as `2.1-2.4` is refused, and that the deepest nesting fits the stack.
+**These are proved of the selection:**
+- A device is taken by the first wave whose condition is true and whose percentage is above its
+  bucket, unless an exclusion is true or unknown for it. Then no wave takes it.
+- The other devices and their order make no difference. Each list is sorted, and no id is listed
+  twice.
+- Raising a wave's percentage only brings devices into that wave, and none from an earlier one.
+  Adding exclusions only drops devices.
+- A comparison on a missing attribute is unknown, and so is its negation. A device that's picked
+  would be picked no later with any valid values for its missing attributes, unless its wave or an
+  exclusion tests whether one of those is missing, directly or through a `let`.
+- `explain` and `summary` agree with the lists and give true reasons, and each wave's counts add up
+  to the inventory.
 
-**Proved of the inventory:**
-- One whose last line has no line break is never accepted.
-- One that's accepted has as many devices as it has rows below its header. No two have the same id,
-  and each value has its attribute's type.
-- A row that's accepted adds one device, with that row's id and values. A value is missing just when
-  its trimmed cell is empty or is a placeholder of its attribute, and such a cell is never refused
-  for its type.
+**These are proved of `diff`:**
+- It has one row for each device whose wave differs, and no other, in order of id. The row has the
+  waves that `run` gives, and the right `why`.
+- `--sent` lists just what `run` does for NEW, less the devices in OLD's waves that have gone out.
+- If `--only-adds` refuses no row, NEW selects every device that OLD does, and none that OLD
+  excluded. It never objects to adding any other device, or to raising percentages on one inventory.
 
-Recognizing a repeated header is only tested. So are splitting a row into cells, trimming them,
-telling which are blank, and finding each column. That blank characters around a cell never change
-who is selected is therefore only tested, as is refusing them in a rollout file's text.
+**These are only tested:**
+- The files are decoded, parsed and split into cells correctly. Columns and repeated headers are
+  found, and numbers, versions, booleans and percentages are read as they're written.
+- A correct file is accepted, an error has the right location, and a range of versions is refused.
+- Blank characters are trimmed from cells, and refused at the ends of a rollout file's text.
+- Buckets follow their formula and are evenly spread, and versions are in the right order.
+- Each command uses the files, wave and device that you name, turns its results into the right text,
+  and gives the right exit code.
+- `diff` has the right numbers in `--counts` and the right `change` in each row, and `--only-adds`
+  refuses the right moves.
 
-**Proved of errors in either file:** the message that's kept for each is at most 400 bytes, however
-long the input that it quotes.
+Evaluating a condition is proved not to crash unless the stack or memory runs out, and a test shows
+that the deepest nesting fits. Elsewhere, indexes and sums are checked as the program runs, and one
+that went out of range would stop it.
 
-**Proved of missing attributes:**
-- A comparison is unknown just when it reads a missing attribute, and a negation just when what it
-  negates is. A `let` has the value of its condition, including unknown.
-- No device is picked because of what it didn't report. Whatever valid values it had given, the same
-  wave or an earlier one would have taken it. The exception is where that wave or an exclusion tests
-  the missing attribute with `is missing` or `is not missing`, directly or through a `let`.
-
-**Proved of the selection:**
-- Raising a wave's percentage keeps every device that it had. Any other device stays where it was or
-  joins that wave, and none is dropped or put off to a later wave.
-- Whether a device is in a wave's list depends only on the rollout and that device, and not on the
-  other devices or their order. Each list is sorted.
-- No list has a device that meets an exclusion, or for which one is unknown.
-- A device that no exclusion holds back is taken by the first wave whose condition is true and whose
-  percentage is above its bucket, and by no other. So 0% takes nobody, and 100% takes every such
-  device that matches and wasn't taken earlier.
-- Adding exclusions selects no other device, and moves none to another wave.
-- No id is listed twice, in one wave or in two.
-- `explain` finds a device "taken" by just the wave that lists it, and has a true reason for each
-  other wave.
-- In `summary`, a wave's count of taken devices is the length of its list, each other count is of
-  the devices with that reason, and they add up to the inventory. The devices that count as excluded
-  are those that meet an exclusion, in every wave.
-
-The bucket's formula and its even spread, and the order of versions, are only tested.
-
-**Proved of `diff`:**
-- There's one row for each device whose wave differs, and for no other, with ids in order. Its
-  `from` and `to` are the waves that `run` lists it under, so applying the rows to OLD's list gives
-  NEW's.
-- Each `why` is the first of the reasons that applies, and agrees with where `summary` counts that
-  device.
-- With `--sent`, each wave has just the ids that `run` lists for it, less those that OLD puts in a
-  wave that has gone out. They're sorted, and none is repeated.
-- On one inventory, raising any number of percentages gives no row that `--only-adds` refuses.
-- If `--only-adds` refuses no row, every device that OLD selects is selected by NEW too, and NEW
-  selects none that meets an exclusion of OLD on OLD's inventory. NEW may still have its waves in
-  another order.
-- `--only-adds` refuses no row that adds any other device.
-
-The numbers in `--counts`, a row's `change`, and which moves `--only-adds` refuses are only tested.
-
-**The tests** generate rollout files with chains of `let`s, exclusions and every kind of condition,
-and compare the lists, the summary, the explanation and the diff of two files with a separate model
-(src/model/). They plant type mistakes in those files and check each location, read generated
-inventories back, and check versions and buckets against models too. test/large.py runs the built
-program on 200,000 devices, and test/growth.py checks that its time grows in step with long lists of
-choices, placeholders, attributes, exclusions and waves.
-
-**Checked at run time:** outside the evaluation of conditions, the program isn't proved free of
-crashes. An index or a sum that went out of range there would stop it.
+To check all of this, run `stet prove --thorough` and `stet test --thorough --scripts`. The tests
+beside each module in src/ include generated rollout files, whose answers are compared with those of
+a separate model in src/model/. Those in src/end_to_end/ run the whole command. The scripts in test/
+run the built program on 200,000 devices, and check that its time grows in step with its input.

@@ -1,6 +1,7 @@
 // The files in examples/, for any test that needs a real sample.
 
 pub const example_rollout: [u8] = embed "../examples/thermostat.rollout"
+pub const example_edit: [u8] = embed "../examples/edited.rollout"
 pub const example_fleet: [u8] = embed "../examples/fleet.csv"
 
 // Changes one byte, or cuts the text there.

@@ -1,6 +1,7 @@
 // `diff` and its options. Edits to exclusions are in exclusions.tests.
 import server/scenarios { CommandResult, run_command, write_file }
 import ../main { expect_misuse, not_only_adds, printed, refused, with_tool, write_plan }
+import ../samples { example_edit }
 
 const ten_devices = "id,region,battery\nh,us,90\ng,eu,80\nf,us,45\ne,,70\nd,us,60\nc,eu,42\n"
   + "b,us,\na,us,99\nZ,us,75\n\"q,1\",eu,10\n"
@@ -23,6 +24,19 @@ fn write_renamed_wave() {
   )
   write_file("mon", monday)
   write_file("tue", tuesday)
+}
+
+test "diff shows the example's edit as README.md does" with scenarios {
+  with_tool(() => {
+    write_file("edited", example_edit)
+    expect run_command("diff plan edited fleet") == printed("""
+      id,change,from,to,why
+      th-006,moved,everyone,early,taken earlier
+      th-007,added,,early,unmatched
+      th-011,dropped,everyone,,unmatched
+      """)
+    expect run_command("diff plan edited fleet --only-adds") == not_only_adds("1 device", "th-011")
+  })
 }
 
 test "diff lists the devices that higher percentages add or bring forward" with scenarios {
