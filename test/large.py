@@ -102,7 +102,9 @@ def is_held_back(number):
 def changes_from_raising():
     """Returns the rows of a diff to the RAISED percentages."""
     return [
-        f"{name(n)},moved,{old},{new},taken earlier" if old else f"{name(n)},added,,{new},beyond share"
+        f"{name(n)},moved,{old},{new},taken earlier"
+        if old
+        else f"{name(n)},added,,{new},beyond share"
         for n, (old, new) in enumerate(zip(expected_waves(), expected_waves(**RAISED)))
         if old != new
     ]
@@ -114,7 +116,8 @@ def changes_from_raising():
 def rollout(*arguments, stdin=None):
     """Returns the output of a command that has to succeed."""
     command = [os.environ["PROGRAM"], *arguments]
-    return subprocess.run(command, check=True, input=stdin, stdout=subprocess.PIPE, text=True).stdout
+    finished = subprocess.run(command, check=True, input=stdin, stdout=subprocess.PIPE, text=True)
+    return finished.stdout
 
 
 def check_accepts_the_plan():
