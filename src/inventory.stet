@@ -149,7 +149,7 @@ fn Loader.add_device(edit self, line: Size, cells: [Str], attributes: [Attribute
   if id.is_empty() { fail Flaw(line, "this device has no id") }
 
   // A line break in an id would pass for a second device in a list of ids.
-  if id.char_list().any(c => c.is_unsafe_to_print()) {
+  if id.chars.any(c => c.is_unsafe_to_print()) {
     fail Flaw(line, "this id has a control character")
   }
 
