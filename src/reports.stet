@@ -79,6 +79,7 @@ fn tally(rollout: Rollout, devices: [Device]) -> List<Tally> {
         and counts.taken == devices[..done].count(seen => rollout.wave_for(seen) == at)
     }
 
+    // Each device so far has been counted under the reason that its outcome gives.
     invariant every at, counts in tallies { counts.has_reasons(rollout, devices[..done], at) }
 
     spec before = tallies
